@@ -1,0 +1,16 @@
+# Notes
+
+## Open questions about the spec
+- **What is the order limit?** SPEC.md speaks of one and gives no number. It's the caller's `max_order`, which is 32 unless she sets it, and at most 100.
+- **Do the ripple and the reduction describe one pass, or the cleaned recording?** Running forward and backward doubles both in decibels. They describe the cleaned recording, so the timing is one of the requirements, and each of two passes is designed for half.
+- **What is the order of a band-pass or band-stop filter?** It's the number that the design formula gives, as in SciPy and MATLAB. Such a filter has twice that many poles.
+- **Which Chebyshev filter?** Both kinds are offered.
+- **May keep and reject bands alternate any number of times?** No. One Butterworth or Chebyshev filter changes between keeping and rejecting at most twice, so more is refused.
+
+## Rules that must always hold
+1. The frequencies that I keep change by no more than my ripple, and those that I reject fall by at least my reduction.
+2. I get the lowest order that the design formula allows, and a refusal if that's over the limit.
+3. Every section that I'm given is stable.
+4. I get back exactly as many samples as I put in.
+5. If I ask to both keep and reject a frequency, I'm told which two bands overlap.
+6. With zero delay, nothing in my recording moves in time.
