@@ -1,0 +1,97 @@
+// What a caller asks for, and the reasons why that can be refused.
+
+// A range of frequencies in hertz, which includes both of its ends.
+pub data Band { from: F64, to: F64 }
+
+pub fn Band.between(from: F64, to: F64) -> Band { Band { from, to } }
+
+pub fn Band.below(hz: F64) -> Band { Band { from: 0.0, to: hz } }
+
+// The band ends at half the sample rate, whatever that turns out to be.
+pub fn Band.above(hz: F64) -> Band { Band { from: hz, to: F64.infinity() } }
+
+pub fn Band.has(self, hz: F64) -> Bool { @from <= hz and hz <= @to }
+
+pub Band is Shown {
+  fn text(self) -> Text {
+    if @to == F64.infinity() { "{@from} Hz and up" } else { "{@from} to {@to} Hz" }
+  }
+}
+
+// An F64 has about 16 digits, which is some 320 dB. Beyond this limit, a filter's response would
+// promise a reduction that the rounding of the samples takes away again.
+pub const greatest_reduction_db = 300.0
+
+pub data Requirements {
+  // Samples per second.
+  sample_rate: F64,
+  keep: List<Band>,
+  reject: List<Band>,
+  // The most that a kept frequency may lose. 0.1 dB is about 1% of its amplitude.
+  ripple_db: F64,
+  // The least that a rejected frequency must lose. Each 20 dB divides its amplitude by ten.
+  reduction_db: F64,
+}
+
+pub type DesignError =
+  | bad_sample_rate
+  | bad_ripple
+  | bad_reduction
+  | nothing_to_keep
+  | nothing_to_reject
+  | bad_band(Band)
+  | band_too_high(Band)
+  | overlap(Overlap)
+
+pub data Overlap { keep: Band, reject: Band }
+
+pub DesignError is Shown {
+  fn text(self) -> Text {
+    match self {
+      :bad_sample_rate => "sample_rate must be a finite number above 0"
+      :bad_ripple => "ripple_db must be a finite number above 0"
+      :bad_reduction => "reduction_db must be above ripple_db, and at most {greatest_reduction_db}"
+      :nothing_to_keep => "there's no band to keep"
+      :nothing_to_reject => "there's no band to reject"
+      :bad_band(band) => "the band {band} must start at 0 Hz or more, and end above its start"
+      :band_too_high(band) =>
+        "the band {band} doesn't fit below half the sample rate, which is all that samples can hold"
+      :overlap(bands) => "the keep band {bands.keep} overlaps the reject band {bands.reject}"
+    }
+  }
+}
+
+// Fails with the first mistake that it finds. The comparisons are written so that NaN fails them.
+pub fn check(wanted: Requirements) fails DesignError {
+  if not (0.0 < wanted.sample_rate < F64.infinity()) { fail :bad_sample_rate }
+  for band in wanted.keep { check_band(band, wanted.sample_rate) }
+  for band in wanted.reject { check_band(band, wanted.sample_rate) }
+  if find_overlap(wanted.keep, wanted.reject) is some(bands) { fail :overlap(bands) }
+  if wanted.keep.is_empty() { fail :nothing_to_keep }
+  if wanted.reject.is_empty() { fail :nothing_to_reject }
+  if not (0.0 < wanted.ripple_db < F64.infinity()) { fail :bad_ripple }
+
+  // If the two figures were swapped by mistake, a filter that did next to nothing would meet them.
+  if not (wanted.ripple_db < wanted.reduction_db <= greatest_reduction_db) { fail :bad_reduction }
+}
+
+fn check_band(band: Band, sample_rate: F64) fails DesignError {
+  if not (0.0 <= band.from < band.to) { fail :bad_band(band) }
+
+  // A band that's too high usually means that the sample rate or the unit is wrong.
+  highest = sample_rate / 2.0
+  if band.from >= highest or highest < band.to < F64.infinity() { fail :band_too_high(band) }
+}
+
+// Bands that only touch overlap too, since no filter can both keep and reject their shared end.
+fn find_overlap(keep: [Band], reject: [Band]) -> Overlap? {
+  for kept in keep {
+    for rejected in reject {
+      if kept.from <= rejected.to and rejected.from <= kept.to {
+        return Overlap { keep: kept, reject: rejected }
+      }
+    }
+  }
+
+  none
+}
