@@ -42,6 +42,7 @@ pub type DesignError =
   | bad_band(Band)
   | band_too_high(Band)
   | overlap(Overlap)
+  | too_many_transitions
 
 pub data Overlap { keep: Band, reject: Band }
 
@@ -57,6 +58,8 @@ pub DesignError is Shown {
       :band_too_high(band) =>
         "the band {band} doesn't fit below half the sample rate, which is all that samples can hold"
       :overlap(bands) => "the keep band {bands.keep} overlaps the reject band {bands.reject}"
+      :too_many_transitions =>
+        "one filter can change between keeping and rejecting only twice, so use several in turn"
     }
   }
 }

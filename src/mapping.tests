@@ -1,0 +1,42 @@
+fn mapping(keep: List<Band>, reject: List<Band>) -> Mapping {
+  Mapping(Requirements { sample_rate: 1200.0, keep, reject, ripple_db: 1.0, reduction_db: 40.0 })
+}
+
+fn band(from: F64, to: F64) -> Band { Band { from, to } }
+
+test "the shape follows from where the bands lie" {
+  (low, middle, high) = (Band.below(100.0), band(200.0, 300.0), Band.above(400.0))
+  expect mapping([low], [high]).shape == :low_pass
+  expect mapping([low], [middle]).shape == :low_pass
+  expect mapping([high], [middle, low]).shape == :high_pass
+  expect mapping([middle], [high, low]).shape == :band_pass
+  expect mapping([high, low], [middle]).shape == :band_stop
+}
+
+// At 1200 samples a second, 200, 300 and 400 Hz warp to 1 / sqrt(3), 1 and sqrt(3).
+test "the selectivity is a ratio of warped frequencies" {
+  expect mapping([Band.below(200.0)], [Band.above(400.0)]).selectivity.is_near(3.0, 1e-12)
+  expect mapping([Band.above(400.0)], [Band.below(200.0)]).selectivity.is_near(3.0, 1e-12)
+
+  // 100 and 500 Hz warp to 2 - sqrt(3) and 2 + sqrt(3). The tighter side decides.
+  outer = each([Band.below(100.0), Band.above(550.0)], [Band.below(50.0), Band.above(500.0)])
+  expect mapping([band(200.0, 400.0)], copy outer[..]).selectivity.is_near(3.0, 1e-12)
+  expect mapping(copy outer[..], [band(200.0, 400.0)]).selectivity.is_near(3.0, 1e-12)
+}
+
+test "unsorted, repeated and nested bands count by their nearest edges" {
+  plain = mapping([band(200.0, 300.0)], [Band.below(100.0), Band.above(400.0)])
+  scattered = mapping(
+    [band(280.0, 300.0), band(200.0, 250.0), band(210.0, 220.0), band(200.0, 250.0)],
+    [band(400.0, 410.0), band(90.0, 100.0), Band.above(500.0), band(1.0, 2.0)],
+  )
+
+  expect scattered == plain
+}
+
+test "bands that alternate three times are refused" {
+  odd: List<Band> = [Band.below(40.0), band(60.0, 90.0)]
+  even: List<Band> = [band(49.0, 51.0), Band.above(120.0)]
+  expect mapping(odd, even) fails :too_many_transitions
+  expect mapping(even, odd) fails :too_many_transitions
+}
