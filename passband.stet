@@ -10,6 +10,9 @@ import ./src/requirements
 
 pub type Band = requirements.Band
 pub type Requirements = requirements.Requirements
+pub type Family = requirements.Family
+pub type Order = requirements.Order
 pub type DesignError = requirements.DesignError
 pub type Overlap = requirements.Overlap
+pub type OrderTooHigh = requirements.OrderTooHigh
 pub type Shape = mapping.Shape

@@ -22,6 +22,15 @@ pub Band is Shown {
 // promise a reduction that the rounding of the samples takes away again.
 pub const greatest_reduction_db = 300.0
 
+// Butterworth is smooth everywhere, and rings least. The Chebyshev filters need a lower order, and
+// pay for it with a gain that ripples: type 1 in the keep bands, and type 2 in the reject bands.
+pub type Family = butterworth | chebyshev_1 | chebyshev_2
+
+// Rounding errors grow with the order, and this is as far as they've been measured.
+pub const highest_order = 100
+
+pub type Order = Int where 1 <= it <= highest_order
+
 pub data Requirements {
   // Samples per second.
   sample_rate: F64,
@@ -31,6 +40,9 @@ pub data Requirements {
   ripple_db: F64,
   // The least that a rejected frequency must lose. Each 20 dB divides its amplitude by ten.
   reduction_db: F64,
+  family: Family = :butterworth,
+  // Requirements that need a higher order than this are refused.
+  max_order: Order = 32,
 }
 
 pub type DesignError =
@@ -43,8 +55,12 @@ pub type DesignError =
   | band_too_high(Band)
   | overlap(Overlap)
   | too_many_transitions
+  | order_too_high(OrderTooHigh)
 
 pub data Overlap { keep: Band, reject: Band }
+
+// `needed` is none if the order is too large for an Int, as when two edges are all but equal.
+pub data OrderTooHigh { needed: Int?, max_order: Order }
 
 pub DesignError is Shown {
   fn text(self) -> Text {
@@ -60,6 +76,11 @@ pub DesignError is Shown {
       :overlap(bands) => "the keep band {bands.keep} overlaps the reject band {bands.reject}"
       :too_many_transitions =>
         "one filter can change between keeping and rejecting only twice, so use several in turn"
+      :order_too_high(order) => {
+        needed = if order.needed is some(n) { "order {n}" } else { "an unlimited order" }
+        "the requirements need {needed}, but max_order is {order.max_order}: leave more room "
+          + "between the bands, or ask for more ripple or less reduction"
+      }
     }
   }
 }

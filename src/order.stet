@@ -1,0 +1,51 @@
+// The design formula, which gives the order that some requirements need.
+//
+// A prototype's power gain is 1 / (1 + loss^2). From the keep edge to the reject edge, its loss
+// grows by a factor that depends only on its family, its order and the selectivity.
+
+import ./mapping { Mapping }
+import ./requirements { DesignError, Family, Order, OrderTooHigh, Requirements }
+
+// Requirements that an order meets exactly shouldn't cost another for the formula's own rounding.
+pub const rounding_allowance = 1e-9
+
+// The loss at each of a prototype's two edges.
+pub data Losses { keep: F64, reject: F64 }
+
+fn wanted_losses(wanted: Requirements) -> Losses {
+  Losses { keep: loss(wanted.ripple_db), reject: loss(wanted.reduction_db) }
+}
+
+fn loss(decibels: F64) -> F64 { (decibels / 10.0 * F64(10).ln()).expm1().sqrt() }
+
+// Returns the order, with its fraction, at which the loss grows just enough.
+pub fn formula_order(wanted: Requirements, mapping: Mapping) -> F64 {
+  // Edges that are a few floats apart can be equal, or even swapped, once they're warped.
+  if mapping.selectivity <= 1.0 { return F64.infinity() }
+
+  losses = wanted_losses(wanted)
+  growth = losses.reject / losses.keep
+  match wanted.family {
+    :butterworth => growth.ln() / mapping.selectivity.ln()
+    :chebyshev_1 | :chebyshev_2 => growth.acosh() / mapping.selectivity.acosh()
+  }
+}
+
+// Returns the lowest whole order that reaches `needed`.
+pub fn lowest_order(needed: F64, max_order: Order) -> Order fails DesignError {
+  claim succeeds == is_enough(max_order, needed)
+  claim if succeeds { result <= max_order and is_lowest(result, needed) }
+
+  least = needed - rounding_allowance
+  for order in 1..max_order + 1 {
+    if F64(order) >= least { return order }
+  }
+
+  fail :order_too_high(OrderTooHigh { needed: least.ceil().to_int(), max_order })
+}
+
+pub spec fn is_enough(order: Order, needed: F64) -> Bool { F64(order) >= needed - 1e-9 }
+
+pub spec fn is_lowest(order: Order, needed: F64) -> Bool {
+  is_enough(order, needed) and every lower in 1..order { not is_enough(lower, needed) }
+}

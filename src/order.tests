@@ -1,0 +1,53 @@
+import ./requirements { Band }
+
+// Frequencies are fractions of half the sample rate, as textbooks give them.
+fn edges(keep: List<Band>, reject: List<Band>, reduction_db: F64) -> Requirements {
+  Requirements { sample_rate: 2.0, keep, reject, ripple_db: 3.0, reduction_db }
+}
+
+fn order_for(wanted: Requirements) -> Int {
+  lowest_order(formula_order(wanted, Mapping(wanted)), wanted.max_order)
+}
+
+fn orders(wanted: Requirements) -> List<Int> {
+  Family.all.map(family => order_for(Requirements { ..wanted, family }))
+}
+
+test "the orders are the well-known ones" {
+  expect orders(edges([Band.below(0.08)], [Band.above(0.3)], 60.0)) == [5, 4, 4]
+  expect orders(edges([Band.below(0.2)], [Band.above(0.3)], 60.0)) == [16, 8, 8]
+  expect orders(edges([Band.above(0.3)], [Band.below(0.2)], 70.0)) == [18, 9, 9]
+
+  inner: List<Band> = [Band.between(0.2, 0.5)]
+  outer: List<Band> = [Band.below(0.1), Band.above(0.6)]
+  expect orders(edges(inner, outer, 80.0)) == [18, 9, 9]
+  expect orders(edges(outer, inner, 90.0)) == [20, 10, 10]
+}
+
+test "requirements that an order meets exactly get that order" {
+  // The selectivity is 3, and a loss of 1 is half the power.
+  order = each(1..25)
+  wanted = Requirements {
+    ..edges([Band.below(1.0 / 3.0)], [Band.above(2.0 / 3.0)], 0.0),
+    ripple_db: 10.0 * F64(2).log10(),
+    reduction_db: 10.0 * (1.0 + F64(9).powi(order)).log10(),
+  }
+
+  expect order_for(wanted) == order
+  expect order_for(Requirements { ..wanted, reduction_db: wanted.reduction_db + 1e-5 }) == order + 1
+}
+
+test "the limit itself is allowed, and a refusal says what would be needed" {
+  wanted = edges([Band.below(0.2)], [Band.above(0.3)], 60.0)
+  expect order_for(Requirements { ..wanted, max_order: 16 }) == 16
+
+  error = DesignError.order_too_high(OrderTooHigh { needed: 16, max_order: 15 })
+  expect order_for(Requirements { ..wanted, max_order: 15 }) fails error
+  expect "{error}".starts_with("the requirements need order 16, but max_order is 15: ")
+}
+
+test "edges that are one float apart are refused" {
+  edge = F64(each(1..100)) / 100.0
+  wanted = edges([Band.below(edge)], [Band.above(edge.nextafter(1.0))], 60.0)
+  expect order_for(Requirements { ..wanted, family: each(Family.all) }) fails :order_too_high(_)
+}
