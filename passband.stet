@@ -7,6 +7,7 @@ must only panic explicitly
 
 import ./src/mapping
 import ./src/requirements
+import ./src/section
 
 pub type Band = requirements.Band
 pub type Requirements = requirements.Requirements
@@ -16,3 +17,4 @@ pub type DesignError = requirements.DesignError
 pub type Overlap = requirements.Overlap
 pub type OrderTooHigh = requirements.OrderTooHigh
 pub type Shape = mapping.Shape
+pub type Section = section.Section

@@ -56,6 +56,7 @@ pub type DesignError =
   | overlap(Overlap)
   | too_many_transitions
   | order_too_high(OrderTooHigh)
+  | beyond_precision
 
 pub data Overlap { keep: Band, reject: Band }
 
@@ -81,6 +82,9 @@ pub DesignError is Shown {
         "the requirements need {needed}, but max_order is {order.max_order}: leave more room "
           + "between the bands, or ask for more ripple or less reduction"
       }
+      :beyond_precision =>
+        "an F64 has too few digits for this filter: widen its narrowest band, move its edges away "
+          + "from 0 Hz and half the sample rate, or ask for more ripple"
     }
   }
 }
