@@ -5,9 +5,12 @@ pub module
 
 must only panic explicitly
 
-import ./src/mapping
+import ./src/mapping { Mapping }
+import ./src/order { balanced_losses, formula_order, lowest_order }
+import ./src/prototype
 import ./src/requirements
 import ./src/section
+import ./src/stage
 
 pub type Band = requirements.Band
 pub type Requirements = requirements.Requirements
@@ -18,3 +21,29 @@ pub type Overlap = requirements.Overlap
 pub type OrderTooHigh = requirements.OrderTooHigh
 pub type Shape = mapping.Shape
 pub type Section = section.Section
+
+pub type Filter {
+  pub readonly requirements: Requirements,
+  pub readonly shape: Shape,
+  // A band-pass or a band-stop has twice this many poles.
+  pub readonly order: Order,
+  // The chain, in the order that samples go through it.
+  pub readonly sections: List<Section>,
+}
+
+// Returns the filter of the lowest order that meets the requirements.
+pub fn design(wanted: Requirements) -> Filter fails DesignError {
+  requirements.check(wanted)
+  edges = Mapping(wanted)
+  lowest = lowest_order(formula_order(wanted, edges), wanted.max_order)
+  losses = balanced_losses(wanted, edges, lowest)
+  stages = prototype.stages(wanted.family, lowest, losses, edges.selectivity)
+  sections = stage.to_sections(stages, edges)
+  Filter { requirements: wanted, shape: edges.shape, order: lowest, sections }
+}
+
+// Returns what the filter does to a tone. It's 0 for no change, negative for a loss, and minus
+// infinity where nothing gets through. A tone above half the sample rate counts as its alias.
+pub fn Filter.gain_db(self, hz: F64) -> F64 {
+  section.chain_gain_db(@sections, hz / @requirements.sample_rate)
+}

@@ -44,6 +44,20 @@ pub fn lowest_order(needed: F64, max_order: Order) -> Order fails DesignError {
   fail :order_too_high(OrderTooHigh { needed: least.ceil().to_int(), max_order })
 }
 
+// A whole order usually does better than was asked. This returns the losses that share what's spare
+// evenly between the two edges, so that rounding the coefficients doesn't push either past its
+// limit.
+pub fn balanced_losses(wanted: Requirements, mapping: Mapping, order: Order) -> Losses {
+  growth = match wanted.family {
+    :butterworth => mapping.selectivity.powi(order)
+    :chebyshev_1 | :chebyshev_2 => (F64(order) * mapping.selectivity.acosh()).cosh()
+  }
+
+  losses = wanted_losses(wanted)
+  spare = (growth * losses.keep / losses.reject).sqrt()
+  Losses { keep: losses.keep / spare, reject: losses.reject * spare }
+}
+
 pub spec fn is_enough(order: Order, needed: F64) -> Bool { F64(order) >= needed - 1e-9 }
 
 pub spec fn is_lowest(order: Order, needed: F64) -> Bool {

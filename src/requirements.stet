@@ -36,7 +36,7 @@ pub data Requirements {
   sample_rate: F64,
   keep: List<Band>,
   reject: List<Band>,
-  // The most that a kept frequency may lose. 0.1 dB is about 1% of its amplitude.
+  // The most that a kept frequency may change. 0.1 dB is about 1% of its amplitude.
   ripple_db: F64,
   // The least that a rejected frequency must lose. Each 20 dB divides its amplitude by ten.
   reduction_db: F64,

@@ -1,0 +1,51 @@
+// Requirements for the tests to try.
+import passband { Band, Family, Requirements, Shape }
+
+// The four edges must rise. A low-pass or a high-pass uses only the middle two.
+pub fn with_edges(shape: Shape, family: Family, edges: [F64; 4]) -> Requirements {
+  below: List<Band> = [Band.below(edges[1])]
+  above: List<Band> = [Band.above(edges[2])]
+  inner: List<Band> = [Band.between(edges[1], edges[2])]
+  outer: List<Band> = [Band.below(edges[0]), Band.above(edges[3])]
+  (keep, reject) = match shape {
+    :low_pass => (below, above)
+    :high_pass => (above, below)
+    :band_pass => (inner, outer)
+    :band_stop => (outer, inner)
+  }
+
+  Requirements { sample_rate: 1000.0, keep, reject, ripple_db: 0.5, reduction_db: 50.0, family }
+}
+
+pub fn everyday(shape: Shape, family: Family) -> Requirements {
+  with_edges(shape, family, [30.0, 60.0, 100.0, 150.0])
+}
+
+type Gap = Int where 1 <= it <= 1000
+type Decade = Int where 0 <= it <= 3
+
+// The gaps divide the frequencies into five parts, each of 1 to a million units.
+pub data Drawn {
+  shape: Shape,
+  family: Family,
+  gaps: [(Gap, Decade); 5],
+  ripple: Int where 0 <= it <= 40,
+  reduction: Int where 0 <= it <= 150,
+}
+
+// The ripple is from 0.001 to 10 dB, and the reduction is from 11 to 161 dB.
+pub fn Drawn.requirements(self) -> Requirements {
+  var ends = [0.0; 5], total = 0.0
+  for i, (gap, decade) in @gaps {
+    total += F64(gap) * F64(10).powi(decade)
+    ends[i] = total
+  }
+
+  Requirements {
+    ..with_edges(@shape, @family, [ends[0], ends[1], ends[2], ends[3]]),
+    sample_rate: 2.0 * total,
+    ripple_db: F64(10).pow(F64(@ripple) / 10.0 - 3.0),
+    reduction_db: 11.0 + F64(@reduction),
+    max_order: 100,
+  }
+}

@@ -1,0 +1,73 @@
+// Slow and plain answers to compare with. Nothing here calls the package's own arithmetic.
+import math { pi }
+import passband { Band, Family, Requirements, Section }
+
+// Returns evenly spaced frequencies in each band, with both of its ends.
+pub fn sweep(bands: [Band], sample_rate: F64, steps: Size) -> List<F64> {
+  var points = List<F64>()
+  for band in bands {
+    to = min(band.to, sample_rate / 2.0)
+    for i in 0..=steps {
+      points.push(band.from + (to - band.from) * F64(i) / F64(steps))
+    }
+  }
+
+  points
+}
+
+// Returns the distance from 0 of the section's farther pole.
+pub fn pole_radius(section: Section) -> F64 {
+  half = section.a1 / 2.0
+  discriminant = half.mul_add(half, -section.a2)
+  if discriminant < 0.0 { section.a2.sqrt() } else { half.abs() + discriminant.sqrt() }
+}
+
+// Says whether any filter of this family and order could meet the requirements. It uses no
+// closed formula, and searches for a band filter's best center.
+pub fn is_possible(wanted: Requirements, order: Int) -> Bool {
+  keep =
+    sweep(wanted.keep, wanted.sample_rate, 1).map(hz => (pi * hz / wanted.sample_rate).tan().abs())
+  reject = sweep(wanted.reject, wanted.sample_rate, 1)
+    .map(hz => (pi * hz / wanted.sample_rate).tan().abs())
+  var best = separation(keep, reject, 0.0)
+  if keep.size != reject.size {
+    inner = if keep.size == 2 { keep } else { reject }
+    var low = inner[0], high = inner[1]
+    for _ in 0..200 {
+      (left, right) = (low + (high - low) / 3.0, high - (high - low) / 3.0)
+      if separation(keep, reject, left) < separation(keep, reject, right) {
+        low = left
+      } else {
+        high = right
+      }
+    }
+
+    best = separation(keep, reject, low)
+  }
+
+  ripple = F64(10).pow(wanted.ripple_db / 10.0) - 1.0
+  reduction = F64(10).pow(wanted.reduction_db / 10.0) - 1.0
+  ripple * polynomial(wanted.family, order, best).powi(2) >= reduction
+}
+
+// Returns how many times farther from the center one set of edges is than the other.
+fn separation(keep: [F64], reject: [F64], center: F64) -> F64 {
+  kept = keep.map(w => distance(w, center)).sorted_by(it => it)
+  rejected = reject.map(w => distance(w, center)).sorted_by(it => it)
+  max(rejected[0] / kept[kept.size - 1], kept[0] / rejected[rejected.size - 1])
+}
+
+fn distance(frequency: F64, center: F64) -> F64 {
+  if center == 0.0 { frequency } else { (frequency - center * center / frequency).abs() }
+}
+
+fn polynomial(family: Family, order: Int, x: F64) -> F64 {
+  if family is :butterworth { return x.powi(order) }
+  var before = x, value = 1.0
+  for _ in 0..order {
+    if not value.is_finite() { break }  // Another step would subtract one infinity from another.
+    (before, value) = (value, 2.0 * x * value - before)
+  }
+
+  value
+}
