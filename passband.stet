@@ -9,6 +9,7 @@ import ./src/mapping { Mapping }
 import ./src/order { balanced_losses, formula_order, lowest_order }
 import ./src/prototype
 import ./src/requirements
+import ./src/response
 import ./src/section
 import ./src/stage
 
@@ -21,6 +22,8 @@ pub type Overlap = requirements.Overlap
 pub type OrderTooHigh = requirements.OrderTooHigh
 pub type Shape = mapping.Shape
 pub type Section = section.Section
+pub type Response = response.Response
+pub type Point = response.Point
 
 pub type Filter {
   pub readonly requirements: Requirements,
@@ -29,6 +32,7 @@ pub type Filter {
   pub readonly order: Order,
   // The chain, in the order that samples go through it.
   pub readonly sections: List<Section>,
+  pub readonly response: Response,
 }
 
 // Returns the filter of the lowest order that meets the requirements.
@@ -39,7 +43,9 @@ pub fn design(wanted: Requirements) -> Filter fails DesignError {
   losses = balanced_losses(wanted, edges, lowest)
   stages = prototype.stages(wanted.family, lowest, losses, edges.selectivity)
   sections = stage.to_sections(stages, edges)
-  Filter { requirements: wanted, shape: edges.shape, order: lowest, sections }
+  measured = response.measure(sections, wanted, edges, lowest)
+  if not measured.meets(wanted) { fail :beyond_precision }
+  Filter { requirements: wanted, shape: edges.shape, order: lowest, sections, response: measured }
 }
 
 // Returns what the filter does to a tone. It's 0 for no change, negative for a loss, and minus

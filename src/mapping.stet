@@ -14,6 +14,8 @@ pub data Mapping { shape: Shape, center: F64, width: F64, selectivity: F64 }
 // Returns the analog frequency that the bilinear transform will move to `hz`.
 fn warp(hz: F64, sample_rate: F64) -> F64 { (pi * (hz / sample_rate)).tan() }
 
+fn unwarp(warped: F64, sample_rate: F64) -> F64 { warped.atan() / pi * sample_rate }
+
 // The requirements must have passed their check.
 pub fn Mapping.new(wanted: Requirements) -> Mapping fails DesignError {
   rate = wanted.sample_rate
@@ -39,6 +41,23 @@ pub fn Mapping.new(wanted: Requirements) -> Mapping fails DesignError {
   gap = gap_around(reject, wanted.keep) else fail :too_many_transitions
   (center, inner, outer) = nested_widths(reject, gap, rate)
   Mapping { shape: :band_stop, center, width: outer, selectivity: outer / inner }
+}
+
+// Returns the one or two frequencies, in hertz, at which the filter does what the prototype does at
+// `position`.
+pub fn Mapping.frequencies(self, position: F64, sample_rate: F64) -> List<F64> {
+  distance = match @shape {
+    :low_pass | :band_pass => @width * position
+    :high_pass | :band_stop => @width / position
+  }
+
+  match @shape {
+    :low_pass | :high_pass => [unwarp(distance, sample_rate)]
+    :band_pass | :band_stop => {
+      above = (distance + distance.hypot(2.0 * @center)) / 2.0
+      [unwarp(@center * @center / above, sample_rate), unwarp(above, sample_rate)]
+    }
+  }
 }
 
 // Returns the narrowest band that holds all of these.

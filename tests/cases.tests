@@ -49,3 +49,9 @@ pub fn Drawn.requirements(self) -> Requirements {
     max_order: 100,
   }
 }
+
+// Says whether an edge is within a ten-thousandth of the sample rate from another, or from an end.
+pub fn Drawn.is_cramped(self) -> Bool {
+  rate = @requirements().sample_rate
+  @gaps.any(((gap, decade)) => F64(gap) * F64(10).powi(decade) < rate / 10_000.0)
+}

@@ -1,5 +1,5 @@
 import passband { Band, Family, Filter, Requirements, Shape, design }
-import ./cases { Drawn, everyday }
+import ./cases { Drawn, everyday, with_edges }
 import ./model
 
 fn expect_sound(filter: Filter) {
@@ -12,8 +12,11 @@ fn expect_sound(filter: Filter) {
   // Rounded coefficients can lift a peak a hair above 0 dB, and that counts as ripple too.
   expect highest - lowest <= wanted.ripple_db
 
+  expect highest - lowest <= filter.response.ripple_db + wanted.ripple_db / 100.0
+
   for hz in model.sweep(wanted.reject, wanted.sample_rate, 200) {
     expect filter.gain_db(hz) <= -wanted.reduction_db
+    expect filter.gain_db(hz) <= -filter.response.reduction_db + 1e-3
   }
 
   expect filter.sections.all(section => model.pole_radius(section) < 1.0)
@@ -33,19 +36,112 @@ test "every shape and family meets its requirements, at odd and even orders" {
   expect_sound(filter)
 }
 
-test "any requirements get a sound filter of the lowest order, or need too high a one" (
-  drawn: Drawn,
-) {
+fn expect_fair_outcome(drawn: Drawn) {
   wanted = drawn.requirements()
-  if model.is_possible(wanted, wanted.max_order) {
-    expect_sound(design(wanted))
-  } else {
+  if not model.is_possible(wanted, wanted.max_order) {
     expect design(wanted) fails :order_too_high(_)
+    return
   }
+
+  filter = design(wanted) catch :beyond_precision {
+    expect drawn.is_cramped()
+    return
+  }
+
+  expect_sound(filter)
+}
+
+test "any requirements get a sound filter of the lowest order, or a fair refusal" (drawn: Drawn) {
+  expect_fair_outcome(drawn)
 }
 
 test "the order is limited to 32 unless the caller says otherwise" {
   wanted = Requirements { ..everyday(:low_pass, :butterworth), reject: [Band.above(70.0)] }
   expect design(wanted) fails :order_too_high(passband.OrderTooHigh { needed: 43, max_order: 32 })
   expect design(Requirements { ..wanted, max_order: 43 }).order == 43
+}
+
+test "a filter whose ripple is spoiled by rounding is refused" {
+  drawn = Drawn {
+    shape: :band_pass,
+    family: :chebyshev_2,
+    gaps: [(46, 3), (1, 1), (4, 3), (1, 0), (1, 0)],
+    ripple: 0,
+    reduction: 0,
+  }
+
+  expect design(drawn.requirements()) fails :beyond_precision
+  expect_fair_outcome(drawn)
+  expect_sound(design(Requirements { ..drawn.requirements(), ripple_db: 0.1 }))
+}
+
+test "edges at a millionth of the sample rate are within reach, and at a trillionth are refused" {
+  wanted = with_edges(each(Shape.all), each(Family.all), [0.5, 1.0, 2.0, 4.0])
+  expect_sound(design(Requirements { ..wanted, sample_rate: 1e6 }))
+  expect design(Requirements { ..wanted, sample_rate: 1e12 }) fails :beyond_precision
+}
+
+test "requirements that leave nothing spare are met, and not refused for their last digit" {
+  order = each(1..12)
+  filter = design(Requirements {
+    sample_rate: 6.0,
+    keep: [Band.below(1.0)],
+    reject: [Band.above(2.0)],
+    ripple_db: 10.0 * F64(2).log10(),
+    reduction_db: 10.0 * (1.0 + F64(9).powi(order)).log10(),
+  })
+
+  expect filter.order == order
+  expect filter.response.ripple_db.is_near(filter.requirements.ripple_db, 1e-12)
+  expect filter.response.reduction_db.is_near(filter.requirements.reduction_db, 1e-12)
+}
+
+test "the measured ripple and reduction are the worst that a fine sweep finds" {
+  wanted = Requirements {
+    ..everyday(:low_pass, each(Family.chebyshev_1, :chebyshev_2)),
+    keep: [Band.between(3.0, 60.0)],
+    reject: [Band.between(100.0, 480.0)],
+  }
+
+  filter = design(wanted)
+  kept = model.sweep(wanted.keep, 1000.0, 5000).map(hz => filter.gain_db(hz))
+  rejected = model.sweep(wanted.reject, 1000.0, 5000).map(hz => filter.gain_db(hz))
+  expect kept.min() is some(lowest) and filter.response.ripple_db.is_near(-lowest, 1e-9)
+  expect rejected.max() is some(highest) and filter.response.reduction_db.is_near(-highest, 1e-9)
+}
+
+test "the response's points rise from 0 to half the sample rate, and follow a narrow slope" {
+  filter = design(with_edges(each(Shape.all), each(Family.all), [0.1, 0.2, 0.3, 0.4]))
+  points = filter.response.points
+  expect points.first()?.hz == 0.0 and points.last()?.hz == 500.0
+  for i in 1..points.size { expect points[i - 1].hz < points[i].hz }
+  expect points.all(point => point.gain_db == filter.gain_db(point.hz))
+  expect points.count(point => -45.0 < point.gain_db < -1.0) >= 5
+}
+
+test "any numbers at all get a filter that meets them, or a refusal" (
+  shape: Shape,
+  family: Family,
+  numbers: [F64; 4],
+  rate: F64,
+  ripple_db: F64,
+  reduction_db: F64,
+) {
+  edges = numbers.map(it => it.abs()).sorted_by(it => it)
+  wanted = Requirements {
+    ..with_edges(shape, family, [edges[0], edges[1], edges[2], edges[3]]),
+    sample_rate: edges[3] * 2.0 + rate.abs(),
+    ripple_db: ripple_db.abs(),
+    reduction_db: ripple_db.abs() + reduction_db.abs(),
+  }
+
+  filter = design(wanted) catch _ { return }
+  expect filter.sections.all(section => section.a2.abs() < 1.0)
+  for hz in model.sweep(wanted.keep, wanted.sample_rate, 50) {
+    expect filter.gain_db(hz).abs() <= wanted.ripple_db * 1.000001
+  }
+
+  for hz in model.sweep(wanted.reject, wanted.sample_rate, 50) {
+    expect filter.gain_db(hz) <= -wanted.reduction_db * 0.999999
+  }
 }
