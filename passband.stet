@@ -5,6 +5,7 @@ pub module
 
 must only panic explicitly
 
+import ./src/chain
 import ./src/mapping { Mapping }
 import ./src/order { balanced_losses, formula_order, lowest_order }
 import ./src/prototype
@@ -20,6 +21,7 @@ pub type Order = requirements.Order
 pub type DesignError = requirements.DesignError
 pub type Overlap = requirements.Overlap
 pub type OrderTooHigh = requirements.OrderTooHigh
+pub type RecordingError = chain.RecordingError
 pub type Shape = mapping.Shape
 pub type Section = section.Section
 pub type Response = response.Response
@@ -52,4 +54,12 @@ pub fn design(wanted: Requirements) -> Filter fails DesignError {
 // infinity where nothing gets through. A tone above half the sample rate counts as its alias.
 pub fn Filter.gain_db(self, hz: F64) -> F64 {
   section.chain_gain_db(@sections, hz / @requirements.sample_rate)
+}
+
+// Returns the cleaned recording. Each call starts afresh, so pass a whole recording, and not
+// pieces.
+pub fn Filter.apply(self, recording: [F64]) -> List<F64> fails RecordingError {
+  claim if succeeds { result.size == recording.size }
+
+  chain.forward(@sections, recording)
 }

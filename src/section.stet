@@ -28,6 +28,9 @@ pub fn Section.new(b: [F64; 3], a: [F64; 3]) -> Section fails DesignError {
   Section { b0, b1, b2, a1, a2 }
 }
 
+// Returns the factor by which the section multiplies a constant.
+pub fn Section.steady_gain(self) -> F64 { (@b0 + @b1 + @b2) / (1.0 + @a1 + @a2) }
+
 // Returns the gain of a chain of sections, at a frequency in cycles per sample. It's minus infinity
 // where nothing gets through.
 pub fn chain_gain_db(sections: [Section], frequency: F64) -> F64 {

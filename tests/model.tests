@@ -71,3 +71,31 @@ fn polynomial(family: Family, order: Int, x: F64) -> F64 {
 
   value
 }
+
+// Returns a sine wave of amplitude 1, at 1,000 samples a second.
+pub fn tone(hz: F64, size: Size) -> List<F64> {
+  List.filled_by(size, n => (2.0 * pi * (hz * F64(n) % 1000.0) / 1000.0).sin())
+}
+
+pub fn largest_difference(a: [F64], b: [F64]) -> F64 {
+  require a.size == b.size
+
+  var largest = 0.0
+  for i, x in a { largest = max(largest, (x - b[i]).abs()) }
+  largest
+}
+
+// Applies each section's difference equation in turn, starting from silence.
+pub fn from_silence(sections: [Section], recording: [F64]) -> List<F64> {
+  var x = [0.0, 0.0] + copy recording
+  for s in sections {
+    var y: List<F64> = [0.0, 0.0]
+    for n in 2..x.size {
+      y.push(s.b0 * x[n] + s.b1 * x[n - 1] + s.b2 * x[n - 2] - s.a1 * y[n - 1] - s.a2 * y[n - 2])
+    }
+
+    x = y
+  }
+
+  copy x[2..]
+}

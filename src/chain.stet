@@ -1,0 +1,71 @@
+// Runs recordings through a chain of sections.
+
+import ./section { Section }
+
+pub type RecordingError = not_finite(Int) | overflow
+
+pub RecordingError is Shown {
+  fn text(self) -> Text {
+    match self {
+      :not_finite(index) => "the sample at index {index} isn't a finite number"
+      :overflow => "the samples are so large that filtering them overflows an F64"
+    }
+  }
+}
+
+// How many samples go by between looks for a section that has faded out.
+const fade_interval = 64
+
+pub fn forward(sections: [Section], recording: [F64]) -> List<F64> fails RecordingError {
+  claim if succeeds { result.size == recording.size }
+
+  check_input(recording)
+  var samples = copy recording
+  run(sections, edit samples)
+  check_output(samples)
+  samples
+}
+
+// One such sample would spoil every sample after it.
+fn check_input(recording: [F64]) fails RecordingError {
+  if recording.find_where(x => not x.is_finite()) is some(index) { fail :not_finite(index) }
+}
+
+fn check_output(samples: [F64]) fails RecordingError {
+  if samples.any(x => not x.is_finite()) { fail :overflow }
+}
+
+// A section, and the two sums that it carries to later samples in the transposed direct form II.
+type Running { section: Section, next: F64 = 0.0, after_next: F64 = 0.0 }
+
+// Filters the samples in place, as if the first had always been there. Starting from silence would
+// make a sensor's offset ring like a step. So the chain only sees the changes from that level.
+fn run(sections: [Section], edit samples: [F64]) {
+  level = samples.first() else return
+  var settled = level
+  for section in sections { settled *= section.steady_gain() }
+
+  var chain = sections.map(section => Running { section })
+  for index, edit sample in samples {
+    var value = sample - level
+    for edit link in chain { value = link.step(value) }
+    sample = value + settled
+    if index % fade_interval == 0 {
+      for edit link in chain { link.stop_if_faded() }
+    }
+  }
+}
+
+fn Running.step(edit self, input: F64) -> F64 {
+  output = @section.b0 * input + @next
+  @next = @section.b1 * input + @after_next - @section.a1 * output
+  @after_next = @section.b2 * input - @section.a2 * output
+  output
+}
+
+// In silence, rounding can keep the sums subnormal forever, and processors are very slow on those.
+fn Running.stop_if_faded(edit self) {
+  if @next.abs() < F64.smallest_normal() and @after_next.abs() < F64.smallest_normal() {
+    (@next, @after_next) = (0.0, 0.0)
+  }
+}

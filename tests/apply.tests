@@ -1,0 +1,57 @@
+import passband { Family, Requirements, Shape, design }
+import ./cases { everyday }
+import ./model { largest_difference, tone }
+
+test "the output is that of the difference equations, once they've settled on the first sample" (
+  shape: Shape,
+  family: Family,
+  readings: List<i16>,
+) {
+  filter = design(Requirements { ..everyday(shape, family), reduction_db: 20.0 })
+  recording = readings.map(reading => F64(reading))
+  lead = List.filled(3000, recording.first() else 0.0)
+  expected = model.from_silence(filter.sections, lead + recording)
+  expect largest_difference(filter.apply(recording), expected[lead.size..]) < 1e-6
+}
+
+fn power(samples: [F64]) -> F64 { samples.sum(x => x * x) / F64(samples.size) }
+
+test "a tone comes out as loud as the response says" {
+  filter = design(everyday(each(Shape.all), each(Family.all)))
+  for hz in [10.0, 30.0, 60.0, 80.0, 100.0, 150.0] {
+    steady = filter.apply(tone(hz, 6000))[5000..]
+    expect (2.0 * power(steady)).sqrt().is_near(F64(10).pow(filter.gain_db(hz) / 20.0), 1e-7)
+  }
+}
+
+test "a sensor's offset doesn't ring" {
+  flat = List.filled(200, 1013.25)
+  (low, high) =
+    (design(everyday(:low_pass, :butterworth)), design(everyday(:high_pass, :butterworth)))
+  expect largest_difference(low.apply(flat), flat) < 1e-9
+  expect high.apply(flat) == List.filled(200, 0.0)
+}
+
+test "a recording of any length keeps it" {
+  size = each(0, 1, 2, 3, 63, 64, 65, 1000)
+  expect design(everyday(each(Shape.all), :chebyshev_1)).apply(tone(70.0, size)).size == size
+}
+
+test "silence after a knock ends in zeros, and not in slow subnormal numbers" {
+  var recording = List.filled(30_000, 0.0)
+  recording[1] = 1.0
+  cleaned = design(everyday(:low_pass, :butterworth)).apply(recording)
+  expect cleaned[29_000..].all(x => x == 0.0)
+}
+
+test "a sample that isn't a number is named" {
+  filter = design(everyday(:low_pass, :butterworth))
+  bad = each(F64.nan(), F64.infinity(), -F64.infinity())
+  expect filter.apply([1.0, 2.0, bad, bad]) fails :not_finite(2)
+  expect "{passband.RecordingError.not_finite(2)}" == "the sample at index 2 isn't a finite number"
+}
+
+test "samples that overflow are refused" {
+  filter = design(everyday(:low_pass, :butterworth))
+  expect filter.apply([F64.max_value(), -F64.max_value(), 0.0]) fails :overflow
+}
