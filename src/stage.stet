@@ -11,9 +11,9 @@ pub type Stage = single(Single) | pair(Pair)
 // gain at 0 and `high` is the gain at infinity.
 pub data Single { corner: F64, low: F64, high: F64 }
 
-// Two poles: (high x^2 + middle damping x + low) / (x^2 + damping x + 1).
+// Two poles: (high x^2 + low) / (x^2 + damping x + 1).
 // The damping is 1 / Q, so a pair with little of it resonates at its corner.
-pub data Pair { corner: F64, damping: F64, low: F64, middle: F64 = 0.0, high: F64 }
+pub data Pair { corner: F64, damping: F64, low: F64, high: F64 }
 
 // Returns the sections that do to a recording's bands what `prototype` does to its own.
 pub fn to_sections(prototype: [Stage], mapping: Mapping) -> List<Section> fails DesignError {
@@ -22,12 +22,8 @@ pub fn to_sections(prototype: [Stage], mapping: Mapping) -> List<Section> fails 
     match mapping.shape {
       :low_pass => sections.push(stage.to_section(mapping.width))
       :high_pass => sections.push(stage.inverted().to_section(mapping.width))
-      :band_pass | :band_stop => {
-        base = if mapping.shape is :band_pass { stage } else { stage.inverted() }
-        for part in base.around_one(mapping.width / mapping.center) {
-          sections.push(part.to_section(mapping.center))
-        }
-      }
+      :band_pass => sections.append(stage.to_band_sections(mapping))
+      :band_stop => sections.append(stage.inverted().to_band_sections(mapping))
     }
   }
 
@@ -42,25 +38,25 @@ fn Stage.inverted(self) -> Stage {
   }
 }
 
-// Puts (s + 1 / s) / width for s, which moves what happened around 0 to a band around 1, and makes
-// two poles of each.
-fn Stage.around_one(self, width: F64) -> List<Stage> {
+// Puts (s + center^2 / s) / width for s, which moves what happened around 0 to a band around the
+// center, and makes two poles of each.
+fn Stage.to_band_sections(self, mapping: Mapping) -> List<Section> fails DesignError {
+  Mapping { center, width, .. } = mapping
   match self {
-    :single(Single { corner, low, high }) => [
-      :pair(Pair { corner: 1.0, damping: corner * width, low: high, middle: low, high }),
-    ]
+    :single(Single { corner, low, high }) => {
+      (span, square) = (corner * width, center * center)
+      [Section(bilinear(high, low * span, high * square), bilinear(1.0, span, square))]
+    }
     :pair(pair) => {
-      upper = Stage.pair(pair.upper_half(width))
-      [upper, upper.inverted()]
+      upper = Stage.pair(pair.upper_half(width / center))
+      [upper.to_section(center), upper.inverted().to_section(center)]
     }
   }
 }
 
-// Around 1, a pair becomes two that are each other's inverse. This is the one above 1, and it gets
-// the zeros above 1, so that neither has to undo a large gain of the other's.
+// In a band around 1, a pair becomes two that are each other's inverse. This is the one above 1,
+// and it gets the zeros above 1, so that neither has to undo a large gain of the other's.
 fn Pair.upper_half(self, width: F64) -> Pair {
-  require @middle == 0.0
-
   // A pole p becomes the roots q of q + 1 / q = width p. If `spread` is (|q| - 1 / |q|)^2, then
   // spread^2 - 2 offset spread - product = 0. Each branch avoids subtracting near-equal numbers.
   radius = @corner * width
@@ -89,9 +85,9 @@ fn Stage.to_section(self, scale: F64) -> Section fails DesignError {
       k = corner * scale
       Section([low * k + high, low * k - high, 0.0], [k + 1.0, k - 1.0, 0.0])
     }
-    :pair(Pair { corner, damping, low, middle, high }) => {
+    :pair(Pair { corner, damping, low, high }) => {
       k = corner * scale
-      Section(bilinear(high, middle * damping * k, low * k * k), bilinear(1.0, damping * k, k * k))
+      Section(bilinear(high, 0.0, low * k * k), bilinear(1.0, damping * k, k * k))
     }
   }
 }

@@ -9,9 +9,9 @@ fn analog_gain_db(stage: Stage, frequency: F64) -> F64 {
       x = frequency / corner
       low.hypot(high * x) / x.hypot(1.0)
     }
-    :pair(Pair { corner, damping, low, middle, high }) => {
+    :pair(Pair { corner, damping, low, high }) => {
       x = frequency / corner
-      (low - high * x * x).hypot(middle * damping * x) / (1.0 - x * x).hypot(damping * x)
+      (low - high * x * x).abs() / (1.0 - x * x).hypot(damping * x)
     }
   }
 
