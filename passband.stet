@@ -17,6 +17,7 @@ import ./src/stage
 pub type Band = requirements.Band
 pub type Requirements = requirements.Requirements
 pub type Family = requirements.Family
+pub type Timing = requirements.Timing
 pub type Order = requirements.Order
 pub type DesignError = requirements.DesignError
 pub type Overlap = requirements.Overlap
@@ -50,16 +51,17 @@ pub fn design(wanted: Requirements) -> Filter fails DesignError {
   Filter { requirements: wanted, shape: edges.shape, order: lowest, sections, response: measured }
 }
 
-// Returns what the filter does to a tone. It's 0 for no change, negative for a loss, and minus
+// Returns what `apply` does to a tone. It's 0 for no change, negative for a loss, and minus
 // infinity where nothing gets through. A tone above half the sample rate counts as its alias.
-pub fn Filter.gain_db(self, hz: F64) -> F64 {
-  section.chain_gain_db(@sections, hz / @requirements.sample_rate)
-}
+pub fn Filter.gain_db(self, hz: F64) -> F64 { response.total_gain_db(@sections, @requirements, hz) }
 
 // Returns the cleaned recording. Each call starts afresh, so pass a whole recording, and not
 // pieces.
 pub fn Filter.apply(self, recording: [F64]) -> List<F64> fails RecordingError {
   claim if succeeds { result.size == recording.size }
 
-  chain.forward(@sections, recording)
+  match @requirements.timing {
+    :forward => chain.forward(@sections, recording)
+    :zero_delay => chain.forward_and_backward(@sections, recording)
+  }
 }

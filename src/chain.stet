@@ -26,6 +26,40 @@ pub fn forward(sections: [Section], recording: [F64]) -> List<F64> fails Recordi
   samples
 }
 
+// Each pass needs a run-up, so the recording is first continued past both ends. Turning it half a
+// circle about its end sample keeps both its level and its slope.
+pub fn forward_and_backward(sections: [Section], recording: [F64]) -> List<F64>
+    fails RecordingError {
+  claim if succeeds { result.size == recording.size }
+
+  check_input(recording)
+  if recording.is_empty() { return [] }
+
+  last = recording.size - 1
+  padding = settling_time(sections).to_int_clamped(0, last)
+  var samples = List.filled_by(padding, i => 2.0 * recording[0] - recording[padding - i])
+  samples.extend(recording)
+  for i in 1..=padding { samples.push(2.0 * recording[last] - recording[last - i]) }
+
+  for _ in 0..2 {
+    run(sections, edit samples)
+    samples.reverse()
+  }
+
+  samples.truncate(padding + recording.size)
+  samples.remove_range(0, padding)
+  check_output(samples)
+  samples
+}
+
+// Returns the number of samples in which the chain forgets how it was started. That's about 14 time
+// constants for a millionth, and two samples for each section's own delays.
+fn settling_time(sections: [Section]) -> F64 {
+  var slowest = 0.0
+  for section in sections { slowest = max(slowest, section.time_constant()) }
+  14.0 * slowest + 2.0 * F64(sections.size)
+}
+
 // One such sample would spoil every sample after it.
 fn check_input(recording: [F64]) fails RecordingError {
   if recording.find_where(x => not x.is_finite()) is some(index) { fail :not_finite(index) }

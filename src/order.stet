@@ -12,8 +12,10 @@ pub const rounding_allowance = 1e-9
 // The loss at each of a prototype's two edges.
 pub data Losses { keep: F64, reject: F64 }
 
+// Decibels add up from pass to pass, so each pass gets its share of both figures.
 fn wanted_losses(wanted: Requirements) -> Losses {
-  Losses { keep: loss(wanted.ripple_db), reject: loss(wanted.reduction_db) }
+  passes = wanted.timing.passes
+  Losses { keep: loss(wanted.ripple_db / passes), reject: loss(wanted.reduction_db / passes) }
 }
 
 fn loss(decibels: F64) -> F64 { (decibels / 10.0 * F64(10).ln()).expm1().sqrt() }

@@ -26,6 +26,13 @@ pub const greatest_reduction_db = 300.0
 // pay for it with a gain that ripples: type 1 in the keep bands, and type 2 in the reject bands.
 pub type Family = butterworth | chebyshev_1 | chebyshev_2
 
+// A forward run only looks at the past, and so it delays the recording. Zero delay runs backward
+// too, which cancels the delay, and filters everything twice.
+pub table Timing | passes: F64 {
+  forward        | 1.0
+  zero_delay     | 2.0
+}
+
 // Rounding errors grow with the order, and this is as far as they've been measured.
 pub const highest_order = 100
 
@@ -41,6 +48,8 @@ pub data Requirements {
   // The least that a rejected frequency must lose. Each 20 dB divides its amplitude by ten.
   reduction_db: F64,
   family: Family = :butterworth,
+  // The ripple and the reduction describe the cleaned recording, however many passes it takes.
+  timing: Timing = :forward,
   // Requirements that need a higher order than this are refused.
   max_order: Order = 32,
 }

@@ -30,7 +30,7 @@ pub fn measure(
   var points = List<Point>()
   var lowest_kept = 0.0, highest_kept = 0.0, highest_rejected = -F64.infinity()
   for hz in frequencies(wanted, mapping, order) {
-    gain_db = chain_gain_db(sections, hz / wanted.sample_rate)
+    gain_db = total_gain_db(sections, wanted, hz)
     points.push(Point { hz, gain_db })
     if wanted.keep.any(band => band.has(hz)) {
       (lowest_kept, highest_kept) = (min(lowest_kept, gain_db), max(highest_kept, gain_db))
@@ -40,6 +40,11 @@ pub fn measure(
   }
 
   Response { ripple_db: highest_kept - lowest_kept, reduction_db: -highest_rejected, points }
+}
+
+// Returns the gain of all the passes together.
+pub fn total_gain_db(sections: [Section], wanted: Requirements, hz: F64) -> F64 {
+  wanted.timing.passes * chain_gain_db(sections, hz / wanted.sample_rate)
 }
 
 // The worst gain in a band is at one of its ends or at the peak of a ripple. An even grid would

@@ -31,6 +31,16 @@ pub fn Section.new(b: [F64; 3], a: [F64; 3]) -> Section fails DesignError {
 // Returns the factor by which the section multiplies a constant.
 pub fn Section.steady_gain(self) -> F64 { (@b0 + @b1 + @b2) / (1.0 + @a1 + @a2) }
 
+// Returns the number of samples in which the slower pole's ringing falls by a factor of e.
+pub fn Section.time_constant(self) -> F64 {
+  half = @a1.abs() / 2.0
+  discriminant = half * half - @a2
+  radius = if discriminant < 0.0 { @a2.sqrt() } else { half + discriminant.sqrt() }
+
+  // A pole just inside the unit circle can round to 1, or past it.
+  if radius < 1.0 { -1.0 / radius.ln() } else { F64.infinity() }
+}
+
 // Returns the gain of a chain of sections, at a frequency in cycles per sample. It's minus infinity
 // where nothing gets through.
 pub fn chain_gain_db(sections: [Section], frequency: F64) -> F64 {

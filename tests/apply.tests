@@ -1,4 +1,4 @@
-import passband { Family, Requirements, Shape, design }
+import passband { Family, Requirements, Shape, Timing, design }
 import ./cases { everyday }
 import ./model { largest_difference, tone }
 
@@ -33,8 +33,9 @@ test "a sensor's offset doesn't ring" {
 }
 
 test "a recording of any length keeps it" {
-  size = each(0, 1, 2, 3, 63, 64, 65, 1000)
-  expect design(everyday(each(Shape.all), :chebyshev_1)).apply(tone(70.0, size)).size == size
+  filter =
+    design(Requirements { ..everyday(each(Shape.all), :chebyshev_1), timing: each(Timing.all) })
+  for size in [0, 1, 2, 3, 63, 64, 65, 5000] { expect filter.apply(tone(70.0, size)).size == size }
 }
 
 test "silence after a knock ends in zeros, and not in slow subnormal numbers" {
@@ -45,13 +46,13 @@ test "silence after a knock ends in zeros, and not in slow subnormal numbers" {
 }
 
 test "a sample that isn't a number is named" {
-  filter = design(everyday(:low_pass, :butterworth))
+  filter = design(Requirements { ..everyday(:low_pass, :butterworth), timing: each(Timing.all) })
   bad = each(F64.nan(), F64.infinity(), -F64.infinity())
   expect filter.apply([1.0, 2.0, bad, bad]) fails :not_finite(2)
   expect "{passband.RecordingError.not_finite(2)}" == "the sample at index 2 isn't a finite number"
 }
 
 test "samples that overflow are refused" {
-  filter = design(everyday(:low_pass, :butterworth))
+  filter = design(Requirements { ..everyday(:low_pass, :butterworth), timing: each(Timing.all) })
   expect filter.apply([F64.max_value(), -F64.max_value(), 0.0]) fails :overflow
 }

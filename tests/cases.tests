@@ -1,5 +1,5 @@
 // Requirements for the tests to try.
-import passband { Band, Family, Requirements, Shape }
+import passband { Band, Family, Requirements, Shape, Timing }
 
 // The four edges must rise. A low-pass or a high-pass uses only the middle two.
 pub fn with_edges(shape: Shape, family: Family, edges: [F64; 4]) -> Requirements {
@@ -28,6 +28,7 @@ type Decade = Int where 0 <= it <= 3
 pub data Drawn {
   shape: Shape,
   family: Family,
+  timing: Timing = :forward,
   gaps: [(Gap, Decade); 5],
   ripple: Int where 0 <= it <= 40,
   reduction: Int where 0 <= it <= 150,
@@ -46,6 +47,7 @@ pub fn Drawn.requirements(self) -> Requirements {
     sample_rate: 2.0 * total,
     ripple_db: F64(10).pow(F64(@ripple) / 10.0 - 3.0),
     reduction_db: 11.0 + F64(@reduction),
+    timing: @timing,
     max_order: 100,
   }
 }

@@ -1,4 +1,4 @@
-import passband { Band, Family, Filter, Requirements, Shape, design }
+import passband { Band, Family, Filter, Requirements, Shape, Timing, design }
 import ./cases { Drawn, everyday, with_edges }
 import ./model
 
@@ -30,7 +30,7 @@ fn expect_sound(filter: Filter) {
 
 test "every shape and family meets its requirements, at odd and even orders" {
   shape = each(Shape.all)
-  wanted = everyday(shape, each(Family.all))
+  wanted = Requirements { ..everyday(shape, each(Family.all)), timing: each(Timing.all) }
   filter = design(Requirements { ..wanted, reduction_db: each(1.0, 6.0, 20.0, 30.0, 40.0, 50.0) })
   expect filter.shape == shape
   expect_sound(filter)

@@ -45,8 +45,10 @@ pub fn is_possible(wanted: Requirements, order: Int) -> Bool {
     best = separation(keep, reject, low)
   }
 
-  ripple = F64(10).pow(wanted.ripple_db / 10.0) - 1.0
-  reduction = F64(10).pow(wanted.reduction_db / 10.0) - 1.0
+  // Two passes square the power gain.
+  scale = if wanted.timing is :zero_delay { 20.0 } else { 10.0 }
+  ripple = F64(10).pow(wanted.ripple_db / scale) - 1.0
+  reduction = F64(10).pow(wanted.reduction_db / scale) - 1.0
   ripple * polynomial(wanted.family, order, best).powi(2) >= reduction
 }
 

@@ -1,0 +1,48 @@
+import passband { Family, Filter, Requirements, Shape, design }
+import ./cases { everyday }
+import ./model { largest_difference, tone }
+
+fn zero_delay(shape: Shape, family: Family) -> Filter {
+  design(Requirements { ..everyday(shape, family), timing: :zero_delay })
+}
+
+// Each tone starts and ends at a zero crossing, so the padding continues it exactly.
+test "a tone is scaled as the response says, and isn't shifted, right up to its ends" {
+  filter = zero_delay(each(Shape.all), each(Family.all))
+  for hz in [10.0, 30.0, 60.0, 80.0, 100.0, 150.0] {
+    recording = tone(hz, 3001)
+    gain = F64(10).pow(filter.gain_db(hz) / 20.0)
+    expect largest_difference(filter.apply(recording), recording.map(x => gain * x)) < 1e-5
+  }
+}
+
+test "a knock spreads evenly to both sides of where it was" {
+  var recording = List.filled(4001, 0.0)
+  recording[2000] = 1.0
+  cleaned = zero_delay(each(Shape.all), each(Family.all)).apply(recording)
+  expect cleaned.find_max_by(x => x) == 2000
+  expect largest_difference(cleaned, cleaned.reversed()) < 1e-12
+}
+
+test "a forward run delays the same knock" {
+  var recording = List.filled(100, 0.0)
+  recording[50] = 1.0
+  cleaned = design(everyday(:low_pass, each(Family.all))).apply(recording)
+  expect cleaned[..50].all(x => x == 0.0)
+  expect cleaned.find_max_by(x => x) is some(peak) and peak > 55
+}
+
+test "a steady climb isn't bent at its ends" {
+  climb = List.filled_by(500, n => 20.0 + F64(n) / 100.0)
+  expect largest_difference(zero_delay(:low_pass, :butterworth).apply(climb), climb) < 1e-6
+}
+
+test "a recording of one or two samples keeps its level" {
+  recording = List.filled(each(1, 2), 9.81)
+  expect largest_difference(zero_delay(:low_pass, :butterworth).apply(recording), recording) < 1e-12
+}
+
+test "two passes share the work, so the order is lower" {
+  expect design(everyday(:low_pass, :butterworth)).order == 13
+  expect zero_delay(:low_pass, :butterworth).order == 9
+}
