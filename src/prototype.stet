@@ -27,7 +27,7 @@ pub fn stages(family: Family, order: Order, losses: Losses, selectivity: F64) ->
   starts_low = family is :chebyshev_1 and order % 2 == 0
   low = if starts_low { losses.keep.hypot(1.0).pow(-2.0 / F64(order)) } else { 1.0 }
 
-  for index in 0..order / 2 {
+  for index in interleaved(order / 2) {
     angle = pi * F64(2 * index + 1) / F64(2 * order)
     radius = (across * angle.sin()).hypot(up * angle.cos())
     damping = 2.0 * across * angle.sin() / radius
@@ -50,4 +50,14 @@ pub fn stages(family: Family, order: Order, losses: Losses, selectivity: F64) ->
 fn chebyshev_axes(depth: F64, order: Order) -> (F64, F64) {
   spread = depth.asinh() / F64(order)
   (spread.sinh(), spread.cosh())
+}
+
+// Returns 0..count in an order that spreads each of its beginnings evenly over the whole range.
+//
+// The order of the sections doesn't change the response, but it decides how far rounding errors are
+// amplified. With the sharpest resonances all together, a type 1 filter of order 100 buries its
+// signal under errors a billion times as large.
+fn interleaved(count: Size) -> List<Int> {
+  golden_ratio = (1.0 + F64(5).sqrt()) / 2.0
+  List.filled_by(count, index => index).sorted_by(index => F64(index + 1) * golden_ratio % 1.0)
 }
