@@ -38,6 +38,18 @@ pub type Filter {
   pub readonly response: Response,
 }
 
+// The filter's measured response is `filter.response`.
+pub data Cleaned { filter: Filter, samples: List<F64> }
+
+// Designs a filter and applies it. For several recordings, call `design` once and then `apply`.
+pub fn clean(wanted: Requirements, recording: [F64]) -> Cleaned fails DesignError | RecordingError {
+  claim if succeeds { result.samples.size == recording.size }
+
+  filter = design(wanted)
+  samples = filter.apply(recording)
+  Cleaned { filter, samples }
+}
+
 // Returns the filter of the lowest order that meets the requirements.
 pub fn design(wanted: Requirements) -> Filter fails DesignError {
   requirements.check(wanted)

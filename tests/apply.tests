@@ -1,4 +1,4 @@
-import passband { Family, Requirements, Shape, Timing, design }
+import passband { Band, Family, Requirements, Shape, Timing, design }
 import ./cases { everyday }
 import ./model { largest_difference, tone }
 
@@ -55,4 +55,15 @@ test "a sample that isn't a number is named" {
 test "samples that overflow are refused" {
   filter = design(Requirements { ..everyday(:low_pass, :butterworth), timing: each(Timing.all) })
   expect filter.apply([F64.max_value(), -F64.max_value(), 0.0]) fails :overflow
+}
+
+test "clean designs and applies in one call, and passes on either kind of refusal" {
+  (wanted, recording) = (everyday(:band_stop, :chebyshev_2), tone(70.0, 100))
+  cleaned = passband.clean(wanted, recording)
+  expect cleaned.filter.response == design(wanted).response
+  expect cleaned.samples == design(wanted).apply(recording)
+
+  overlapping = Requirements { ..wanted, keep: [Band.below(70.0)] }
+  expect passband.clean(overlapping, recording) fails passband.DesignError.overlap(_)
+  expect passband.clean(wanted, [F64.nan()]) fails passband.RecordingError.not_finite(0)
 }
