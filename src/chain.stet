@@ -16,6 +16,10 @@ pub RecordingError is Shown {
 // How many samples go by between looks for a section that has faded out.
 const fade_interval = 64
 
+// A filter can take billions of samples to settle. So that it can't fill the memory, the padding at
+// each end is at most this long, or as long as the recording.
+const padding_allowance = 1_000_000
+
 pub fn forward(sections: [Section], recording: [F64]) -> List<F64> fails RecordingError {
   claim if succeeds { result.size == recording.size }
 
@@ -26,8 +30,7 @@ pub fn forward(sections: [Section], recording: [F64]) -> List<F64> fails Recordi
   samples
 }
 
-// Each pass needs a run-up, so the recording is first continued past both ends. Turning it half a
-// circle about its end sample keeps both its level and its slope.
+// Each pass needs a run-up, so the recording is first continued past both ends.
 pub fn forward_and_backward(sections: [Section], recording: [F64]) -> List<F64>
     fails RecordingError {
   claim if succeeds { result.size == recording.size }
@@ -35,11 +38,10 @@ pub fn forward_and_backward(sections: [Section], recording: [F64]) -> List<F64>
   check_input(recording)
   if recording.is_empty() { return [] }
 
-  last = recording.size - 1
-  padding = settling_time(sections).to_int_clamped(0, last)
-  var samples = List.filled_by(padding, i => 2.0 * recording[0] - recording[padding - i])
+  padding = settling_time(sections).to_int_clamped(0, max(recording.size, padding_allowance))
+  var samples = List.filled_by(padding, i => continued(recording, i - padding))
   samples.extend(recording)
-  for i in 1..=padding { samples.push(2.0 * recording[last] - recording[last - i]) }
+  for i in 0..padding { samples.push(continued(recording, recording.size + i)) }
 
   for _ in 0..2 {
     run(sections, edit samples)
@@ -50,6 +52,18 @@ pub fn forward_and_backward(sections: [Section], recording: [F64]) -> List<F64>
   samples.remove_range(0, padding)
   check_output(samples)
   samples
+}
+
+// Returns the sample at any index, in a recording that's turned half a circle about each of its end
+// samples, again and again. That keeps both its level and its slope at each end.
+fn continued(recording: [F64], index: Int) -> F64 {
+  require recording.size > 0
+
+  last = recording.size - 1
+  if last == 0 { return recording[0] }
+  (turns, at) = (index.floor_div(2 * last), index.floor_mod(2 * last))
+  sample = if at <= last { recording[at] } else { 2.0 * recording[last] - recording[2 * last - at] }
+  sample + F64(turns) * 2.0 * (recording[last] - recording[0])
 }
 
 // Returns the number of samples in which the chain forgets how it was started. That's about 14 time

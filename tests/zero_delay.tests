@@ -33,7 +33,7 @@ test "a forward run delays the same knock" {
 }
 
 test "a steady climb isn't bent at its ends" {
-  climb = List.filled_by(500, n => 20.0 + F64(n) / 100.0)
+  climb = List.filled_by(each(2, 3, 20, 500), n => 20.0 + F64(n) / 100.0)
   expect largest_difference(zero_delay(:low_pass, :butterworth).apply(climb), climb) < 1e-6
 }
 
@@ -45,4 +45,15 @@ test "a recording of one or two samples keeps its level" {
 test "two passes share the work, so the order is lower" {
   expect design(everyday(:low_pass, :butterworth)).order == 13
   expect zero_delay(:low_pass, :butterworth).order == 9
+}
+
+test "time has no direction, however short the recording" (
+  shape: Shape,
+  family: Family,
+  readings: List<i8>,
+) {
+  filter = zero_delay(shape, family)
+  recording = readings.map(reading => F64(reading))
+  mirrored = filter.apply(recording.reversed()).reversed()
+  expect largest_difference(filter.apply(recording), mirrored) < 0.001
 }
