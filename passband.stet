@@ -7,9 +7,9 @@ must only panic explicitly
 
 import ./src/chain
 import ./src/mapping { Mapping }
-import ./src/order { balanced_losses, formula_order, lowest_order }
+import ./src/order { balanced_losses, formula_order, is_enough, is_lowest, lowest_order }
 import ./src/prototype
-import ./src/requirements
+import ./src/requirements { has_conflict, has_sound_bands, is_conflict }
 import ./src/response
 import ./src/section
 import ./src/stage
@@ -52,6 +52,24 @@ pub fn clean(wanted: Requirements, recording: [F64]) -> Cleaned fails DesignErro
 
 // Returns the filter of the lowest order that meets the requirements.
 pub fn design(wanted: Requirements) -> Filter fails DesignError {
+  claim if succeeds { not has_conflict(wanted) }
+  claim if has_sound_bands(wanted) and has_conflict(wanted) { fails :overlap(_) }
+  claim if fails :overlap(named) { is_conflict(wanted, named) }
+
+  claim if succeeds {
+    result.order <= wanted.max_order
+      and is_lowest(result.order, formula_order(wanted, Mapping(wanted)))
+  }
+
+  claim if requirements.check(wanted) succeeds and Mapping(wanted) returns edges {
+    (fails :order_too_high(_)) == not is_enough(wanted.max_order, formula_order(wanted, edges))
+  }
+
+  claim if succeeds {
+    result.response.ripple_db <= wanted.ripple_db * 1.000001
+      and result.response.reduction_db >= wanted.reduction_db * 0.999999
+  }
+
   requirements.check(wanted)
   edges = Mapping(wanted)
   lowest = lowest_order(formula_order(wanted, edges), wanted.max_order)

@@ -100,6 +100,10 @@ pub DesignError is Shown {
 
 // Fails with the first mistake that it finds. The comparisons are written so that NaN fails them.
 pub fn check(wanted: Requirements) fails DesignError {
+  claim if succeeds { not has_conflict(wanted) }
+  claim if has_sound_bands(wanted) and has_conflict(wanted) { fails :overlap(_) }
+  claim if fails :overlap(named) { is_conflict(wanted, named) }
+
   if not (0.0 < wanted.sample_rate < F64.infinity()) { fail :bad_sample_rate }
   for band in wanted.keep { check_band(band, wanted.sample_rate) }
   for band in wanted.reject { check_band(band, wanted.sample_rate) }
@@ -122,6 +126,19 @@ fn check_band(band: Band, sample_rate: F64) fails DesignError {
 
 // Bands that only touch overlap too, since no filter can both keep and reject their shared end.
 fn find_overlap(keep: [Band], reject: [Band]) -> Overlap? {
+  claim if result is some(found) {
+    keep.has(found.keep)
+      and reject.has(found.reject)
+      and found.keep.from <= found.reject.to
+      and found.reject.from <= found.keep.to
+  }
+
+  claim if result is none {
+    every kept in keep {
+      every rejected in reject { not share_a_frequency(kept, rejected) }
+    }
+  }
+
   for kept in keep {
     for rejected in reject {
       if kept.from <= rejected.to and rejected.from <= kept.to {
@@ -131,4 +148,34 @@ fn find_overlap(keep: [Band], reject: [Band]) -> Overlap? {
   }
 
   none
+}
+
+// The claims about overlaps are written in terms of these definitions.
+
+spec fn share_a_frequency(a: Band, b: Band) -> Bool {
+  any hz: F64 { a.from <= hz <= a.to and b.from <= hz <= b.to }
+}
+
+pub spec fn has_conflict(wanted: Requirements) -> Bool {
+  any kept in wanted.keep {
+    any rejected in wanted.reject { share_a_frequency(kept, rejected) }
+  }
+}
+
+pub spec fn is_conflict(wanted: Requirements, named: Overlap) -> Bool {
+  wanted.keep.has(named.keep)
+    and wanted.reject.has(named.reject)
+    and share_a_frequency(named.keep, named.reject)
+}
+
+pub spec fn has_sound_bands(wanted: Requirements) -> Bool {
+  0.0 < wanted.sample_rate < F64.infinity()
+    and (every band in wanted.keep { is_sound(band, wanted.sample_rate / 2.0) })
+    and every band in wanted.reject { is_sound(band, wanted.sample_rate / 2.0) }
+}
+
+spec fn is_sound(band: Band, highest: F64) -> Bool {
+  0.0 <= band.from < band.to
+    and band.from < highest
+    and (band.to <= highest or band.to == F64.infinity())
 }
