@@ -21,6 +21,9 @@ const even_steps = 256
 const steps_per_order = 8
 const transition_steps = 32
 
+// A measurement has rounding errors of its own, so it can't vouch for a ripple as fine as this.
+const measuring_error_db = 1e-12
+
 pub fn measure(
   sections: [Section],
   wanted: Requirements,
@@ -74,5 +77,6 @@ fn frequencies(wanted: Requirements, mapping: Mapping, order: Order) -> List<F64
 
 // It allows a millionth of each figure, for requirements that leave nothing spare for rounding.
 pub fn Response.meets(self, wanted: Requirements) -> Bool {
-  @ripple_db <= wanted.ripple_db * 1.000001 and @reduction_db >= wanted.reduction_db * 0.999999
+  @ripple_db + measuring_error_db <= wanted.ripple_db * 1.000001
+    and @reduction_db >= wanted.reduction_db * 0.999999
 }

@@ -1,5 +1,6 @@
 // Requirements for the tests to try.
 import passband { Band, Family, Requirements, Shape, Timing }
+import random
 
 // The four edges must rise. A low-pass or a high-pass uses only the middle two.
 pub fn with_edges(shape: Shape, family: Family, edges: [F64; 4]) -> Requirements {
@@ -32,6 +33,20 @@ pub data Drawn {
   gaps: [(Gap, Decade); 5],
   ripple: Int where 0 <= it <= 40,
   reduction: Int where 0 <= it <= 150,
+}
+
+// Generated values lean toward the ends of their ranges, and these are spread evenly.
+pub fn drawn_evenly(seed: u64) -> Drawn {
+  var rng = random.new(seed), gaps: [(Gap, Decade); 5] = [(1, 0); 5]
+  for edit gap in gaps { gap = (rng.between(1, 1000), rng.below(4)) }
+  Drawn {
+    shape: Shape.all[rng.below(4)],
+    family: Family.all[rng.below(3)],
+    timing: Timing.all[rng.below(2)],
+    gaps,
+    ripple: rng.below(41),
+    reduction: rng.below(151),
+  }
 }
 
 // The ripple is from 0.001 to 10 dB, and the reduction is from 11 to 161 dB.

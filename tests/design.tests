@@ -1,5 +1,5 @@
 import passband { Band, Family, Filter, Requirements, Shape, Timing, design }
-import ./cases { Drawn, everyday, with_edges }
+import ./cases { Drawn, drawn_evenly, everyday, with_edges }
 import ./model
 
 fn expect_sound(filter: Filter) {
@@ -55,6 +55,10 @@ test "any requirements get a sound filter of the lowest order, or a fair refusal
   expect_fair_outcome(drawn)
 }
 
+test "so do requirements that are spread evenly" (seed: u64) {
+  expect_fair_outcome(drawn_evenly(seed))
+}
+
 test "the order is limited to 32 unless the caller says otherwise" {
   wanted = Requirements { ..everyday(:low_pass, :butterworth), reject: [Band.above(70.0)] }
   expect design(wanted) fails :order_too_high(passband.OrderTooHigh { needed: 43, max_order: 32 })
@@ -73,6 +77,19 @@ test "a filter whose ripple is spoiled by rounding is refused" {
   expect design(drawn.requirements()) fails :beyond_precision
   expect_fair_outcome(drawn)
   expect_sound(design(Requirements { ..drawn.requirements(), ripple_db: 0.1 }))
+}
+
+test "a ripple that's too fine to measure is refused" {
+  wanted = Requirements {
+    sample_rate: 125_349.57079632679,
+    keep: [Band.above(62_674.0)],
+    reject: [Band.below(4.999999999999999)],
+    ripple_db: 1.4814157477633465e-15,
+    reduction_db: 1.0,
+  }
+
+  expect design(wanted) fails :beyond_precision
+  expect_sound(design(Requirements { ..wanted, ripple_db: 1e-9 }))
 }
 
 test "edges at a millionth of the sample rate are within reach, and at a trillionth are refused" {
