@@ -77,6 +77,8 @@ fn frequencies(wanted: Requirements, mapping: Mapping, order: Order) -> List<F64
 
 // It allows a millionth of each figure, for requirements that leave nothing spare for rounding.
 pub fn Response.meets(self, wanted: Requirements) -> Bool {
+  claim if result { @ripple_db <= wanted.ripple_db * 1.000001 }
+
   @ripple_db + measuring_error_db <= wanted.ripple_db * 1.000001
     and @reduction_db >= wanted.reduction_db * 0.999999
 }
