@@ -76,7 +76,7 @@ A `RecordingError` is `not_finite`, with the index of the first NaN or infinity,
 - **Speed.** Ten million samples took about 0.2 s at order 9, and 1.7 s at order 94, for each pass.
 
 ## What's proved, checked and tested
-**Proved:**
+**Proved,** given what the standard library claims of itself:
 - A cleaned recording has exactly as many samples as its input.
 - No filter is returned if a keep band and a reject band share a frequency. If the sample rate and each band are valid, the refusal is `overlap`, and the two bands that it names do share one.
 - The order is the lowest whole number that reaches the design formula's value, less a billionth for rounding. Valid requirements get `order_too_high` exactly when that's over `max_order`. The formula itself, and that the sections have that order, are only tested.

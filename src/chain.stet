@@ -20,17 +20,24 @@ const fade_interval = 64
 // each end is at most this long, or as long as the recording.
 const padding_allowance = 1_000_000
 
+// Filters as if the first sample had always been there. Starting from silence would make a sensor's
+// offset ring like a step, so that level goes around the chain, and only the changes go through.
 pub fn forward(sections: [Section], recording: [F64]) -> List<F64> fails RecordingError {
   claim if succeeds { result.size == recording.size }
 
   check_input(recording)
-  var samples = copy recording
+  level = recording.first() else return []
+  var samples = recording.map(sample => sample - level)
   run(sections, edit samples)
+
+  settled = level * steady_gain(sections)
+  for edit sample in samples { sample += settled }
   check_output(samples)
   samples
 }
 
-// Each pass needs a run-up, so the recording is first continued past both ends.
+// The two passes only scale a straight line, so the recording's trend goes around the chain. What's
+// left is continued past both ends, to give each pass a run-up.
 pub fn forward_and_backward(sections: [Section], recording: [F64]) -> List<F64>
     fails RecordingError {
   claim if succeeds { result.size == recording.size }
@@ -39,10 +46,8 @@ pub fn forward_and_backward(sections: [Section], recording: [F64]) -> List<F64>
   if recording.is_empty() { return [] }
 
   padding = settling_time(sections).to_int_clamped(0, max(recording.size, padding_allowance))
-  var samples = List.filled_by(padding, i => continued(recording, i - padding))
-  samples.extend(recording)
-  for i in 0..padding { samples.push(continued(recording, recording.size + i)) }
-
+  size = recording.size + 2 * padding
+  var samples = List.filled_by(size, index => deviation(recording, index - padding))
   for _ in 0..2 {
     run(sections, edit samples)
     samples.reverse()
@@ -50,20 +55,36 @@ pub fn forward_and_backward(sections: [Section], recording: [F64]) -> List<F64>
 
   samples.truncate(padding + recording.size)
   samples.remove_range(0, padding)
+
+  gain = steady_gain(sections).powi(2)
+  for index, edit sample in samples { sample += gain * trend(recording, index) }
   check_output(samples)
   samples
 }
 
-// Returns the sample at any index, in a recording that's turned half a circle about each of its end
-// samples, again and again. That keeps both its level and its slope at each end.
-fn continued(recording: [F64], index: Int) -> F64 {
+// Returns a point on the straight line from the first sample to the last.
+fn trend(recording: [F64], index: Int) -> F64 {
   require recording.size > 0
 
   last = recording.size - 1
   if last == 0 { return recording[0] }
-  (turns, at) = (index.floor_div(2 * last), index.floor_mod(2 * last))
-  sample = if at <= last { recording[at] } else { 2.0 * recording[last] - recording[2 * last - at] }
-  sample + F64(turns) * 2.0 * (recording[last] - recording[0])
+  recording[0] + (recording[last] - recording[0]) * (F64(index) / F64(last))
+}
+
+// Returns how far the recording is above its trend. Past its ends, it's turned half a circle about
+// each end sample, again and again, which keeps both its level and its slope there.
+fn deviation(recording: [F64], index: Int) -> F64 {
+  last = recording.size - 1
+  if last <= 0 { return 0.0 }
+  at = index.floor_mod(2 * last)
+  if at <= last { return recording[at] - trend(recording, at) }
+  trend(recording, 2 * last - at) - recording[2 * last - at]
+}
+
+fn steady_gain(sections: [Section]) -> F64 {
+  var gain = 1.0
+  for section in sections { gain *= section.steady_gain() }
+  gain
 }
 
 // Returns the number of samples in which the chain forgets how it was started. That's about 14 time
@@ -86,18 +107,13 @@ fn check_output(samples: [F64]) fails RecordingError {
 // A section, and the two sums that it carries to later samples in the transposed direct form II.
 type Running { section: Section, next: F64 = 0.0, after_next: F64 = 0.0 }
 
-// Filters the samples in place, as if the first had always been there. Starting from silence would
-// make a sensor's offset ring like a step. So the chain only sees the changes from that level.
+// Filters the samples in place, starting from silence.
 fn run(sections: [Section], edit samples: [F64]) {
-  level = samples.first() else return
-  var settled = level
-  for section in sections { settled *= section.steady_gain() }
-
   var chain = sections.map(section => Running { section })
   for index, edit sample in samples {
-    var value = sample - level
+    var value = sample
     for edit link in chain { value = link.step(value) }
-    sample = value + settled
+    sample = value
     if index % fade_interval == 0 {
       for edit link in chain { link.stop_if_faded() }
     }

@@ -1,5 +1,5 @@
 import passband { Family, Filter, Requirements, Shape, design }
-import ./cases { everyday }
+import ./cases { everyday, with_edges }
 import ./model { largest_difference, tone }
 
 fn zero_delay(shape: Shape, family: Family) -> Filter {
@@ -56,4 +56,10 @@ test "time has no direction, however short the recording" (
   recording = readings.map(reading => F64(reading))
   mirrored = filter.apply(recording.reversed()).reversed()
   expect largest_difference(filter.apply(recording), mirrored) < 0.001
+}
+
+test "a filter that's far slower than the recording is long leaves just its trend" {
+  slow = with_edges(:low_pass, :butterworth, [0.0, 0.0005, 0.002, 0.0])
+  cleaned = design(Requirements { ..slow, timing: :zero_delay }).apply([0.0, 5.0, -3.0, 7.0, 4.0])
+  expect largest_difference(cleaned, [0.0, 1.0, 2.0, 3.0, 4.0]) < 0.001
 }
