@@ -1,5 +1,5 @@
 // Requirements for the tests to try.
-import passband { Band, Family, Requirements, Shape, Timing }
+import passband { Band, Family, Filter, Requirements, Shape, Timing, design }
 import random
 
 // The four edges must rise. A low-pass or a high-pass uses only the middle two.
@@ -20,6 +20,34 @@ pub fn with_edges(shape: Shape, family: Family, edges: [F64; 4]) -> Requirements
 
 pub fn everyday(shape: Shape, family: Family) -> Requirements {
   with_edges(shape, family, [30.0, 60.0, 100.0, 150.0])
+}
+
+// Widens the gaps between the bands until the highest order is enough.
+pub fn steepest(shape: Shape, family: Family, timing: Timing, low: F64, high: F64) -> Filter {
+  var ratio = 1.001
+  loop {
+    ratio = ratio.pow(1.02)
+    edges = match shape {
+      :low_pass | :high_pass => [0.0, low, low * ratio, 0.0]
+      :band_pass | :band_stop => [low / ratio, low, high, high * ratio]
+    }
+
+    wanted = Requirements {
+      ..with_edges(shape, family, edges),
+      reduction_db: 100.0,
+      timing,
+      max_order: 100,
+    }
+
+    return design(wanted) catch :order_too_high(_) { continue }
+  }
+}
+
+// Returns samples that are spread evenly between -1 and 1.
+pub fn noise(seed: u64, size: Size) -> List<F64> {
+  var rng = random.new(seed), samples = List<F64>()
+  for _ in 0..size { samples.push(2.0 * rng.float() - 1.0) }
+  samples
 }
 
 type Gap = Int where 1 <= it <= 1000

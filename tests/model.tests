@@ -101,3 +101,47 @@ pub fn from_silence(sections: [Section], recording: [F64]) -> List<F64> {
 
   copy x[2..]
 }
+
+// Returns the factor by which one pass multiplies a tone's power, which is also the factor by which
+// two multiply its amplitude. The frequency is in cycles per sample.
+pub fn power_gain(sections: [Section], frequency: F64) -> F64 {
+  angle = 2.0 * pi * frequency
+  var gain = 1.0
+  for s in sections {
+    gain *= power([s.b0, s.b1, s.b2], angle) / power([1.0, s.a1, s.a2], angle)
+  }
+
+  gain
+}
+
+fn power(c: [F64; 3], angle: F64) -> F64 {
+  real = c[0] + c[1] * angle.cos() + c[2] * (2.0 * angle).cos()
+  imaginary = c[1] * angle.sin() + c[2] * (2.0 * angle).sin()
+  real * real + imaginary * imaginary
+}
+
+// What zero delay means, with no passes and no padding. A recording is the straight line between
+// its ends, plus sine waves that are 0 at both. Each is scaled by its gain, and none is moved.
+pub fn without_delay(sections: [Section], recording: [F64]) -> List<F64> {
+  last = recording.size - 1
+  line = straight_line(recording)
+  var cleaned = line.map(x => power_gain(sections, 0.0) * x)
+  for half_cycles in 1..last {
+    wave = List.filled_by(recording.size, n => (pi * F64(half_cycles * n) / F64(last)).sin())
+    var amplitude = 0.0
+    for n, x in recording { amplitude += (x - line[n]) * wave[n] * 2.0 / F64(last) }
+
+    gain = power_gain(sections, F64(half_cycles) / F64(2 * last))
+    for n, edit x in cleaned { x += gain * amplitude * wave[n] }
+  }
+
+  cleaned
+}
+
+fn straight_line(recording: [F64]) -> List<F64> {
+  last = recording.size - 1
+  List.filled_by(recording.size, n => {
+    share = F64(n) / F64(max(last, 1))
+    (1.0 - share) * recording[0] + share * recording[last]
+  })
+}

@@ -1,9 +1,56 @@
 import passband { Family, Filter, Requirements, Shape, design }
-import ./cases { everyday, with_edges }
+import ./cases { everyday, noise, steepest, with_edges }
 import ./model { largest_difference, tone }
 
 fn zero_delay(shape: Shape, family: Family) -> Filter {
   design(Requirements { ..everyday(shape, family), timing: :zero_delay })
+}
+
+// The run-up leaves about a millionth of whatever is off the trend.
+fn expect_like_model(filter: Filter, recording: [F64], tolerance: F64) {
+  expected = model.without_delay(filter.sections, recording)
+  expect largest_difference(filter.apply(recording), expected) < tolerance
+}
+
+// An even order of Chebyshev filter scales a steady level by something other than 0 or 1.
+test "the samples are the plain model's, at odd and even orders and any length" {
+  wanted = Requirements {
+    ..everyday(each(Shape.all), each(Family.all)),
+    reduction_db: each(1.0, 10.0, 30.0, 50.0),
+    timing: :zero_delay,
+  }
+
+  filter = design(wanted)
+  for size in [0, 1, 2, 3, 4, 65] {
+    var recording = noise(1, size)
+    for n, edit x in recording { x += 1013.25 - 3.0 * F64(n) }
+    expect_like_model(filter, recording, 1e-5)
+  }
+}
+
+test "so are those of any recording" (shape: Shape, family: Family, readings: List<i8>) {
+  expect_like_model(zero_delay(shape, family), readings.map(reading => F64(reading) / 128.0), 1e-5)
+}
+
+test "the run-up is long enough for the highest orders" {
+  filter = steepest(each(Shape.low_pass, :band_stop), each(Family.all), :zero_delay, 200.0, 350.0)
+  expect filter.order >= 98
+  expect_like_model(filter, noise(1, 41), 1e-5)
+}
+
+test "a sensor's offset and drift are removed if 0 Hz is rejected, and kept if it's kept" {
+  drift = List.filled_by(500, n => 1013.25 + F64(n) / 10.0)
+  family = each(Family.all)
+  for shape in [Shape.high_pass, :band_pass] {
+    // 50 dB is a factor of 316.
+    for n, x in zero_delay(shape, family).apply(drift) { expect x.abs() < drift[n] / 316.0 }
+  }
+
+  for shape in [Shape.low_pass, :band_stop] {
+    for n, x in zero_delay(shape, family).apply(drift) {
+      expect (20.0 * (x / drift[n]).log10()).abs() <= 0.5
+    }
+  }
 }
 
 // Each tone starts and ends at a zero crossing, so the padding continues it exactly.
