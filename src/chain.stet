@@ -45,7 +45,7 @@ pub fn forward_and_backward(sections: [Section], recording: [F64]) -> List<F64>
   check_input(recording)
   if recording.is_empty() { return [] }
 
-  padding = settling_time(sections).to_int_clamped(0, max(recording.size, padding_allowance))
+  padding = padding_size(settling_time(sections), recording.size)
   size = recording.size + 2 * padding
   var samples = List.filled_by(size, index => deviation(recording, index - padding))
   for _ in 0..2 {
@@ -60,6 +60,18 @@ pub fn forward_and_backward(sections: [Section], recording: [F64]) -> List<F64>
   for index, edit sample in samples { sample += gain * trend(recording, index) }
   check_output(samples)
   samples
+}
+
+// Returns how many samples to add at each end.
+fn padding_size(settling: F64, recording_size: Size) -> Size {
+  spec limit = max(recording_size, 1_000_000)
+
+  // It's never over the limit, and only the limit cuts it short.
+  claim result <= limit
+  claim if settling.to_int() is some(needed) and needed >= 0 { result == min(needed, limit) }
+  claim if settling >= 1e18 { result == limit }
+
+  settling.to_int_clamped(0, max(recording_size, padding_allowance))
 }
 
 // Returns a point on the straight line from the first sample to the last.

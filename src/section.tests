@@ -54,3 +54,20 @@ test "the gain keeps its digits next to 0 and half the sample rate" {
   expect chain_gain_db([rising], 0.0) == -F64.infinity()
   expect chain_gain_db([falling], 0.5) == -F64.infinity()
 }
+
+test "the time constant is that of the slower pole" {
+  slower = each(0.99, -0.99, 0.6)
+  expected = -1.0 / slower.abs().ln()
+  for other in [0.0, 0.5, -0.5] {
+    section = Section([1.0, 0.0, 0.0], [1.0, -(slower + other), slower * other])
+    expect section.time_constant().is_near(expected, 1e-9)
+  }
+
+  complex = Section([1.0, 0.0, 0.0], [1.0, -slower, slower * slower])
+  expect complex.time_constant().is_near(expected, 1e-9)
+}
+
+test "a pole that's all but on the unit circle is very slow, however its radius rounds" {
+  a2 = F64(each(-9..10)) / 10.0
+  expect Section([1.0, 0.0, 0.0], [1.0, (1.0 + a2).nextafter(0.0), a2]).time_constant() > 1e14
+}
