@@ -17,6 +17,9 @@ pub type Section {
   claim -1.0 < @a2 < 1.0 and -(1.0 + @a2) < @a1 < 1.0 + @a2
   claim @b0.is_finite() and @b1.is_finite() and @b2.is_finite()
 
+  // Its gain for a steady level isn't a division by 0.
+  claim 1.0 + @a1 + @a2 > 0.0
+
 // Divides each coefficient by a[0]. A design's poles are always stable in exact arithmetic, so one
 // that isn't here was too near the unit circle to survive rounding.
 pub fn Section.new(b: [F64; 3], a: [F64; 3]) -> Section fails DesignError {
@@ -25,6 +28,9 @@ pub fn Section.new(b: [F64; 3], a: [F64; 3]) -> Section fails DesignError {
   is_stable = a2 < 1.0 and a1.abs() < 1.0 + a2
   is_finite = a[0].is_finite() and b0.is_finite() and b1.is_finite() and b2.is_finite()
   if not (is_stable and is_finite) { fail :beyond_precision }
+
+  // Stability implies this in exact arithmetic, but `steady_gain` rounds its sum in another order.
+  if not (1.0 + a1 + a2 > 0.0) { fail :beyond_precision }
   Section { b0, b1, b2, a1, a2 }
 }
 
