@@ -77,7 +77,7 @@ pub fn design(wanted: Requirements) -> Filter fails DesignError {
   stages = prototype.stages(wanted.family, lowest, losses, edges.selectivity)
   sections = stage.to_sections(stages, edges)
   measured = response.measure(sections, wanted, edges, lowest)
-  if not measured.meets(wanted) { fail :beyond_precision }
+  if not measured.meets(wanted, sections) { fail :beyond_precision }
   Filter { requirements: wanted, shape: edges.shape, order: lowest, sections, response: measured }
 }
 

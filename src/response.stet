@@ -22,7 +22,11 @@ const steps_per_order = 8
 const transition_steps = 32
 
 // A measurement has rounding errors of its own, so it can't vouch for a ripple as fine as this.
-const measuring_error_db = 1e-12
+const least_error_db = 1e-12
+
+// Next to a resonance, a section's gain comes from a difference of near-equal numbers, and so its
+// error grows with its sharpness. This allows about four roundings.
+const error_db_per_sharpness = 8e-15
 
 pub fn measure(
   sections: [Section],
@@ -76,9 +80,12 @@ fn frequencies(wanted: Requirements, mapping: Mapping, order: Order) -> List<F64
 }
 
 // It allows a millionth of each figure, for requirements that leave nothing spare for rounding.
-pub fn Response.meets(self, wanted: Requirements) -> Bool {
+pub fn Response.meets(self, wanted: Requirements, sections: [Section]) -> Bool {
   claim if result { @ripple_db <= wanted.ripple_db * 1.000001 }
+  claim if result { @reduction_db >= wanted.reduction_db * 0.999999 }
 
-  @ripple_db + measuring_error_db <= wanted.ripple_db * 1.000001
-    and @reduction_db >= wanted.reduction_db * 0.999999
+  sharpness = wanted.timing.passes * sections.sum(section => section.sharpness())
+  error_db = max(least_error_db, error_db_per_sharpness * sharpness)
+  @ripple_db + error_db <= wanted.ripple_db * 1.000001
+    and @reduction_db - error_db >= wanted.reduction_db * 0.999999
 }

@@ -47,6 +47,11 @@ pub fn Section.time_constant(self) -> F64 {
   if radius < 1.0 { -1.0 / radius.ln() } else { F64.infinity() }
 }
 
+// Returns the poles' Q, which is their frequency divided by the width of their resonance.
+pub fn Section.sharpness(self) -> F64 {
+  ((1.0 + @a1 + @a2) * (1.0 - @a1 + @a2)).abs().sqrt() / (2.0 * (1.0 - @a2))
+}
+
 // Returns the gain of a chain of sections, at a frequency in cycles per sample. It's minus infinity
 // where nothing gets through.
 pub fn chain_gain_db(sections: [Section], frequency: F64) -> F64 {

@@ -49,3 +49,8 @@ test "each shape's gain is the prototype's, at the substituted frequency" {
     expect chain_gain_db(sections, frequency).is_near(analog_gain_db(stage, substituted), 1e-8)
   }
 }
+
+test "a section's sharpness is its pair's Q, at any frequency" {
+  pair = Pair { corner: each(0.01, 1.0, 30.0), damping: 0.05, low: 1.0, high: 0.0 }
+  expect Stage.pair(pair).to_section(1.0).sharpness().is_near(20.0, 1e-9)
+}

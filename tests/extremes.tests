@@ -1,5 +1,6 @@
 // Requirements at the edge of what an F64 can do, which once got a filter that broke a rule.
-import passband { Band, Requirements, design }
+import passband { Band, Family, Requirements, Shape, design }
+import ./cases { with_edges }
 
 // Its sum 1 + a1 + a2 rounded to 0, so that it refused every recording as an overflow.
 test "a filter whose gain for a steady level is lost to rounding is refused" {
@@ -16,4 +17,34 @@ test "a filter whose gain for a steady level is lost to rounding is refused" {
   }
 
   expect design(wanted) fails :beyond_precision
+}
+
+// Each passed its measurement, whose own rounding was larger than what it had to spare.
+test "a resonance that's too sharp to measure is refused" {
+  wanted = each(
+    Requirements {
+      sample_rate: 1.0,
+      keep: [Band.between(0.4191866658682081, 0.41918666586977515)],
+      reject: [Band.below(0.41918666586752057), Band.above(0.419186665873676)],
+      ripple_db: 0.005688731635637008,
+      reduction_db: 29.961747171721157,
+      timing: :zero_delay,
+    },
+    Requirements {
+      sample_rate: 1.0,
+      keep: [Band.below(0.3439055818081997), Band.above(0.3439055818083415)],
+      reject: [Band.between(0.34390558180830566, 0.3439055818083241)],
+      ripple_db: 0.1611209218466329,
+      reduction_db: 72.6003397468579,
+      family: :chebyshev_2,
+      timing: :zero_delay,
+    },
+  )
+
+  expect design(wanted) fails :beyond_precision
+}
+
+test "a band that's a billionth of the sample rate wide is still within reach" {
+  edges = [250.0, 250.000001, 250.000002, 250.000003]
+  expect design(with_edges(each(Shape.band_pass, :band_stop), each(Family.all), edges)) succeeds
 }
