@@ -21,6 +21,9 @@ const even_steps = 256
 const steps_per_order = 8
 const transition_steps = 32
 
+// Each step leaves a quarter as much of a peak hidden, so these take a hundredth below a millionth.
+const climbing_steps = 8
+
 // A measurement has rounding errors of its own, so it can't vouch for a ripple as fine as this.
 const least_error_db = 1e-12
 
@@ -34,11 +37,23 @@ pub fn measure(
   mapping: Mapping,
   order: Order,
 ) -> Response {
-  var points = List<Point>()
+  grid = frequencies(wanted, mapping, order).map(hz => point_at(sections, wanted, hz))
+  first = summarize(grid, wanted)
+  if first.has_room(wanted) { return first }
+
+  var points = grid + moved_peaks(sections, wanted, grid)
+  points.sort_by(point => point.hz)
+  points.dedup()
+  summarize(points, wanted)
+}
+
+fn point_at(sections: [Section], wanted: Requirements, hz: F64) -> Point {
+  Point { hz, gain_db: total_gain_db(sections, wanted, hz) }
+}
+
+fn summarize(take points: List<Point>, wanted: Requirements) -> Response {
   var lowest_kept = 0.0, highest_kept = 0.0, highest_rejected = -F64.infinity()
-  for hz in frequencies(wanted, mapping, order) {
-    gain_db = total_gain_db(sections, wanted, hz)
-    points.push(Point { hz, gain_db })
+  for Point { hz, gain_db } in points {
     if wanted.keep.any(band => band.has(hz)) {
       (lowest_kept, highest_kept) = (min(lowest_kept, gain_db), max(highest_kept, gain_db))
     }
@@ -47,6 +62,53 @@ pub fn measure(
   }
 
   Response { ripple_db: highest_kept - lowest_kept, reduction_db: -highest_rejected, points }
+}
+
+// A peak between two points of the grid hides at most about 1% of the ripple, or 0.1 dB of the
+// reduction. With more than that to spare, there's no need to look for one.
+fn Response.has_room(self, wanted: Requirements) -> Bool {
+  @ripple_db <= 0.95 * wanted.ripple_db and @reduction_db >= wanted.reduction_db + 0.25
+}
+
+// Rounding the coefficients moves each peak and trough from where the design put it. This returns
+// those that aren't on the grid.
+fn moved_peaks(sections: [Section], wanted: Requirements, grid: [Point]) -> List<Point> {
+  var peaks = List<Point>()
+  for index in 1..grid.size - 1 {
+    (before, start, after) = (grid[index - 1], grid[index], grid[index + 1])
+    (rise, fall) = (start.gain_db - before.gain_db, start.gain_db - after.gain_db)
+
+    // A flat band's last digits go up and down too, and those aren't worth following.
+    is_turn = rise * fall >= 0.0 and (rise + fall).abs() > wanted.ripple_db * 1e-7
+    if not is_turn { continue }
+
+    reach = max(start.hz - before.hz, after.hz - start.hz)
+    peak = climb(sections, wanted, start, reach, rise + fall > 0.0)
+    if peak.hz != start.hz { peaks.push(peak) }
+  }
+
+  peaks
+}
+
+// Returns the highest or the lowest point that's within `reach` hertz of `start`.
+fn climb(
+  sections: [Section],
+  wanted: Requirements,
+  start: Point,
+  reach: F64,
+  is_upward: Bool,
+) -> Point {
+  var best = start, step = reach
+  for _ in 0..climbing_steps {
+    step /= 2.0
+    for hz in [max(best.hz - step, 0.0), min(best.hz + step, wanted.sample_rate / 2.0)] {
+      point = point_at(sections, wanted, hz)
+      is_past = if is_upward { point.gain_db > best.gain_db } else { point.gain_db < best.gain_db }
+      if is_past { best = point }
+    }
+  }
+
+  best
 }
 
 // Returns the gain of all the passes together.
