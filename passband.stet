@@ -5,7 +5,7 @@ pub module
 
 must only panic explicitly
 
-import ./src/chain
+import ./src/chain { filtered, is_all_finite, is_first_bad }
 import ./src/mapping { Mapping }
 import ./src/order { balanced_losses, formula_order, is_enough, is_lowest, lowest_order }
 import ./src/prototype
@@ -88,10 +88,19 @@ pub fn Filter.gain_db(self, hz: F64) -> F64 { response.total_gain_db(@sections, 
 // Returns the cleaned recording. Each call starts afresh, so pass a whole recording, and not
 // pieces.
 pub fn Filter.apply(self, recording: [F64]) -> List<F64> fails RecordingError {
-  claim if succeeds { result.size == recording.size }
-
-  match @requirements.timing {
-    :forward => chain.forward(@sections, recording)
-    :zero_delay => chain.forward_and_backward(@sections, recording)
+  claim if succeeds { result.size == recording.size and is_all_finite(result) }
+  claim if succeeds {
+    identical(result, filtered(@sections, @requirements.timing, recording))
   }
+
+  // A recording is refused only for a sample that isn't finite, going in or coming out.
+  claim (fails :not_finite(_)) == not is_all_finite(recording)
+  claim if fails :not_finite(index) { is_first_bad(recording, index) }
+  claim if fails :overflow {
+    not is_all_finite(filtered(@sections, @requirements.timing, recording))
+  }
+
+  claim if recording.is_empty() { succeeds }
+
+  chain.apply(@sections, @requirements.timing, recording)
 }

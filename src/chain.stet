@@ -1,5 +1,6 @@
 // Runs recordings through a chain of sections.
 
+import ./requirements { Timing }
 import ./section { Section }
 
 pub type RecordingError = not_finite(Int) | overflow
@@ -20,29 +21,52 @@ const fade_interval = 64
 // each end is at most this long, or as long as the recording.
 const padding_allowance = 1_000_000
 
+// Returns the cleaned recording, or refuses it.
+pub fn apply(sections: [Section], timing: Timing, recording: [F64]) -> List<F64>
+    fails RecordingError {
+  claim if succeeds { result.size == recording.size and is_all_finite(result) }
+  claim if succeeds { identical(result, filtered(sections, timing, recording)) }
+  claim (fails :not_finite(_)) == not is_all_finite(recording)
+  claim if fails :not_finite(index) { is_first_bad(recording, index) }
+  claim if fails :overflow { not is_all_finite(filtered(sections, timing, recording)) }
+
+  // One such sample would spoil every sample after it.
+  if recording.find_where(x => not x.is_finite()) is some(index) { fail :not_finite(index) }
+
+  samples = filtered(sections, timing, recording)
+  if samples.any(x => not x.is_finite()) { fail :overflow }
+  samples
+}
+
+// Does the arithmetic, whatever the samples are.
+pub fn filtered(sections: [Section], timing: Timing, recording: [F64]) -> List<F64> {
+  claim result.size == recording.size
+
+  match timing {
+    :forward => forward(sections, recording)
+    :zero_delay => forward_and_backward(sections, recording)
+  }
+}
+
 // Filters as if the first sample had always been there. Starting from silence would make a sensor's
 // offset ring like a step, so that level goes around the chain, and only the changes go through.
-pub fn forward(sections: [Section], recording: [F64]) -> List<F64> fails RecordingError {
-  claim if succeeds { result.size == recording.size }
+fn forward(sections: [Section], recording: [F64]) -> List<F64> {
+  claim result.size == recording.size
 
-  check_input(recording)
   level = recording.first() else return []
   var samples = recording.map(sample => sample - level)
   run(sections, edit samples)
 
   settled = level * steady_gain(sections)
   for edit sample in samples { sample += settled }
-  check_output(samples)
   samples
 }
 
 // The two passes only scale a straight line, so the recording's trend goes around the chain. What's
 // left is continued past both ends, to give each pass a run-up.
-pub fn forward_and_backward(sections: [Section], recording: [F64]) -> List<F64>
-    fails RecordingError {
-  claim if succeeds { result.size == recording.size }
+fn forward_and_backward(sections: [Section], recording: [F64]) -> List<F64> {
+  claim result.size == recording.size
 
-  check_input(recording)
   if recording.is_empty() { return [] }
 
   padding = padding_size(settling_time(sections), recording.size)
@@ -58,7 +82,6 @@ pub fn forward_and_backward(sections: [Section], recording: [F64]) -> List<F64>
 
   gain = steady_gain(sections).powi(2)
   for index, edit sample in samples { sample += gain * trend(recording, index) }
-  check_output(samples)
   samples
 }
 
@@ -107,15 +130,6 @@ fn settling_time(sections: [Section]) -> F64 {
   14.0 * slowest + 2.0 * F64(sections.size)
 }
 
-// One such sample would spoil every sample after it.
-fn check_input(recording: [F64]) fails RecordingError {
-  if recording.find_where(x => not x.is_finite()) is some(index) { fail :not_finite(index) }
-}
-
-fn check_output(samples: [F64]) fails RecordingError {
-  if samples.any(x => not x.is_finite()) { fail :overflow }
-}
-
 // A section, and the two sums that it carries to later samples in the transposed direct form II.
 type Running { section: Section, next: F64 = 0.0, after_next: F64 = 0.0 }
 
@@ -144,4 +158,14 @@ fn Running.stop_if_faded(edit self) {
   if @next.abs() < F64.smallest_normal() and @after_next.abs() < F64.smallest_normal() {
     (@next, @after_next) = (0.0, 0.0)
   }
+}
+
+// The claims about refusals are written in terms of these definitions.
+
+pub spec fn is_all_finite(samples: [F64]) -> Bool {
+  every x in samples { x.is_finite() }
+}
+
+pub spec fn is_first_bad(samples: [F64], index: Int) -> Bool {
+  0 <= index < samples.size and not samples[index].is_finite() and is_all_finite(samples[..index])
 }

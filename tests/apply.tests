@@ -1,5 +1,5 @@
-import passband { Band, Family, Requirements, Shape, Timing, design }
-import ./cases { everyday }
+import passband { Band, Family, Filter, Requirements, Shape, Timing, design }
+import ./cases { drawn_evenly, everyday, noise }
 import ./model { largest_difference, tone }
 
 test "the output is that of the difference equations, once they've settled on the first sample" (
@@ -55,6 +55,25 @@ test "a sample that isn't a number is named" {
 test "samples that overflow are refused" {
   filter = design(Requirements { ..everyday(:low_pass, :butterworth), timing: each(Timing.all) })
   expect filter.apply([F64.max_value(), -F64.max_value(), 0.0]) fails :overflow
+}
+
+// Scaling by a power of two is exact, apart from what underflows.
+test "samples as large as 1e290 or as small as 1e-200 are cleaned like any others" (seed: u64) {
+  wanted = Requirements { ..drawn_evenly(seed).requirements(), timing: :forward }
+  expect_any_scale(design(wanted) catch _ { return }, noise(seed, 300))
+}
+
+test "so they are with zero delay" {
+  wanted = Requirements { ..everyday(each(Shape.all), each(Family.all)), timing: :zero_delay }
+  expect_any_scale(design(wanted), noise(1, 300))
+}
+
+fn expect_any_scale(filter: Filter, recording: [F64]) {
+  cleaned = filter.apply(recording)
+  for exponent in [964, -665] {
+    scaled = filter.apply(recording.map(x => x.ldexp(exponent)))
+    expect largest_difference(scaled.map(x => x.ldexp(-exponent)), cleaned) < 1e-50
+  }
 }
 
 test "clean designs and applies in one call, and passes on either kind of refusal" {
