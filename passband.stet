@@ -37,6 +37,13 @@ pub type Filter {
   pub readonly sections: List<Section>,
   pub readonly response: Response,
 }
+  claim @order <= @requirements.max_order
+
+  // Each section holds two poles, except for one that's left over.
+  claim @sections.size == match @shape {
+    :low_pass | :high_pass => (@order + 1) / 2
+    :band_pass | :band_stop => @order
+  }
 
 // The filter's measured response is `filter.response`.
 pub data Cleaned { filter: Filter, samples: List<F64> }
@@ -52,6 +59,9 @@ pub fn clean(wanted: Requirements, recording: [F64]) -> Cleaned fails DesignErro
 
 // Returns the filter of the lowest order that meets the requirements.
 pub fn design(wanted: Requirements) -> Filter fails DesignError {
+  claim if succeeds { identical(result.requirements, wanted) }
+  claim if succeeds { result.shape == Mapping(wanted).shape }
+
   claim if succeeds { not has_conflict(wanted) }
   claim if has_sound_bands(wanted) and has_conflict(wanted) { fails :overlap(_) }
   claim if fails :overlap(named) { is_conflict(wanted, named) }

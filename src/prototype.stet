@@ -7,6 +7,9 @@ import ./requirements { Family, Order }
 import ./stage { Pair, Single, Stage }
 
 pub fn stages(family: Family, order: Order, losses: Losses, selectivity: F64) -> List<Stage> {
+  claim result.sum(stage => stage.poles()) == order
+  claim result.size == (order + 1) / 2
+
   // The poles lie on an ellipse with these half-axes. Type 2 has the reciprocals of such poles.
   (across, up) = match family {
     :butterworth => {
@@ -27,7 +30,9 @@ pub fn stages(family: Family, order: Order, losses: Losses, selectivity: F64) ->
   starts_low = family is :chebyshev_1 and order % 2 == 0
   low = if starts_low { losses.keep.hypot(1.0).pow(-2.0 / F64(order)) } else { 1.0 }
 
-  for index in interleaved(order / 2) {
+  for pairs, index in interleaved(order / 2) {
+    invariant result.sum(stage => stage.poles()) == order % 2 + 2 * pairs
+
     angle = pi * F64(2 * index + 1) / F64(2 * order)
     radius = (across * angle.sin()).hypot(up * angle.cos())
     damping = 2.0 * across * angle.sin() / radius
@@ -58,6 +63,8 @@ fn chebyshev_axes(depth: F64, order: Order) -> (F64, F64) {
 // amplified. With the sharpest resonances all together, a type 1 filter of order 100 buries its
 // signal under errors a billion times as large.
 fn interleaved(count: Size) -> List<Int> {
+  claim result.size == count
+
   golden_ratio = (1.0 + F64(5).sqrt()) / 2.0
   List.filled_by(count, index => index).sorted_by(index => F64(index + 1) * golden_ratio % 1.0)
 }

@@ -15,8 +15,19 @@ pub data Single { corner: F64, low: F64, high: F64 }
 // The damping is 1 / Q, so a pair with little of it resonates at its corner.
 pub data Pair { corner: F64, damping: F64, low: F64, high: F64 }
 
+pub spec fn Stage.poles(self) -> Int {
+  if self is :single(_) { 1 } else { 2 }
+}
+
 // Returns the sections that do to a recording's bands what `prototype` does to its own.
 pub fn to_sections(prototype: [Stage], mapping: Mapping) -> List<Section> fails DesignError {
+  claim if succeeds {
+    result.size == match mapping.shape {
+      :low_pass | :high_pass => prototype.size
+      :band_pass | :band_stop => prototype.sum(stage => stage.poles())
+    }
+  }
+
   var sections = List<Section>()
   for stage in prototype {
     match mapping.shape {
