@@ -10,7 +10,7 @@ import ./src/mapping { Mapping }
 import ./src/order { balanced_losses, formula_order, is_enough, is_lowest, lowest_order }
 import ./src/prototype
 import ./src/requirements { has_conflict, has_sound_bands, is_conflict }
-import ./src/response
+import ./src/response { are_gains_of, covers_its_points, has_band_ends, is_in }
 import ./src/section
 import ./src/stage
 
@@ -45,6 +45,11 @@ pub type Filter {
     :band_pass | :band_stop => @order
   }
 
+  // The response was measured on these very sections, and at both ends of every band.
+  claim are_gains_of(@response.points, @sections, @requirements)
+  claim has_band_ends(@response.points, @requirements)
+  claim covers_its_points(@response, @requirements)
+
 // The filter's measured response is `filter.response`.
 pub data Cleaned { filter: Filter, samples: List<F64> }
 
@@ -78,6 +83,24 @@ pub fn design(wanted: Requirements) -> Filter fails DesignError {
   claim if succeeds {
     result.response.ripple_db <= wanted.ripple_db * 1.000001
       and result.response.reduction_db >= wanted.reduction_db * 0.999999
+  }
+
+  // Wherever they were measured, the sections keep what I asked to keep, and reject what I asked to
+  // reject. The frequencies in between are only tested.
+  claim if succeeds {
+    every point in result.response.points {
+      if is_in(wanted.keep, point.hz) {
+        result.gain_db(point.hz).abs() <= wanted.ripple_db * 1.000001
+      }
+    }
+  }
+
+  claim if succeeds {
+    every point in result.response.points {
+      if is_in(wanted.reject, point.hz) {
+        -result.gain_db(point.hz) >= wanted.reduction_db * 0.999999
+      }
+    }
   }
 
   requirements.check(wanted)

@@ -18,6 +18,8 @@ fn unwarp(warped: F64, sample_rate: F64) -> F64 { warped.atan() / pi * sample_ra
 
 // The requirements must have passed their check.
 pub fn Mapping.new(wanted: Requirements) -> Mapping fails DesignError {
+  claim if fails { fails :too_many_transitions }
+
   rate = wanted.sample_rate
   keep = span(wanted.keep)
   reject = span(wanted.reject)

@@ -37,6 +37,7 @@ pub fn formula_order(wanted: Requirements, mapping: Mapping) -> F64 {
 pub fn lowest_order(needed: F64, max_order: Order) -> Order fails DesignError {
   claim succeeds == is_enough(max_order, needed)
   claim if succeeds { result <= max_order and is_lowest(result, needed) }
+  claim if fails { fails :order_too_high(_) }
 
   least = needed - rounding_allowance
   for order in 1..max_order + 1 {

@@ -2,7 +2,7 @@
 
 import math { pi }
 import ./mapping { Mapping }
-import ./requirements { Order, Requirements }
+import ./requirements { Band, Order, Requirements }
 import ./section { Section, chain_gain_db }
 
 // The gain is minus infinity where nothing gets through.
@@ -37,14 +37,30 @@ pub fn measure(
   mapping: Mapping,
   order: Order,
 ) -> Response {
-  grid = frequencies(wanted, mapping, order).map(hz => point_at(sections, wanted, hz))
-  first = summarize(grid, wanted)
-  if first.has_room(wanted) { return first }
+  claim are_gains_of(result.points, sections, wanted)
+  claim covers_its_points(result, wanted)
+  claim has_band_ends(result.points, wanted)
 
-  var points = grid + moved_peaks(sections, wanted, grid)
-  points.sort_by(point => point.hz)
-  points.dedup()
-  summarize(points, wanted)
+  grid = band_ends(wanted) + frequencies(wanted, mapping, order)
+  first = measure_at(sections, wanted, grid)
+  if first.has_room(wanted) { return first }
+  measure_at(sections, wanted, grid + moved_peaks(sections, wanted, first.points))
+}
+
+fn measure_at(sections: [Section], wanted: Requirements, grid: [F64]) -> Response {
+  claim are_gains_of(result.points, sections, wanted)
+  claim covers_its_points(result, wanted)
+  claim every hz in grid { has_point(result.points, hz) }
+
+  summarize(in_order(grid).map(hz => point_at(sections, wanted, hz)), wanted)
+}
+
+fn in_order(grid: [F64]) -> List<F64> {
+  claim every hz in grid { hz.is_nan() or result.has(hz) }
+
+  var all = grid.sorted_by(hz => hz)
+  all.dedup()
+  all
 }
 
 fn point_at(sections: [Section], wanted: Requirements, hz: F64) -> Point {
@@ -52,8 +68,25 @@ fn point_at(sections: [Section], wanted: Requirements, hz: F64) -> Point {
 }
 
 fn summarize(take points: List<Point>, wanted: Requirements) -> Response {
+  claim identical(result.points, old points)
+  claim covers_its_points(result, wanted)
+
   var lowest_kept = 0.0, highest_kept = 0.0, highest_rejected = -F64.infinity()
-  for Point { hz, gain_db } in points {
+  for index, Point { hz, gain_db } in points {
+    invariant not (lowest_kept > 0.0) and not (highest_kept < 0.0)
+    invariant every point in points[..index] {
+      if is_in(wanted.keep, point.hz) {
+        (lowest_kept.is_nan() or lowest_kept <= point.gain_db)
+          and (highest_kept.is_nan() or point.gain_db <= highest_kept)
+      }
+    }
+
+    invariant every point in points[..index] {
+      if is_in(wanted.reject, point.hz) {
+        highest_rejected.is_nan() or point.gain_db <= highest_rejected
+      }
+    }
+
     if wanted.keep.any(band => band.has(hz)) {
       (lowest_kept, highest_kept) = (min(lowest_kept, gain_db), max(highest_kept, gain_db))
     }
@@ -71,9 +104,9 @@ fn Response.has_room(self, wanted: Requirements) -> Bool {
 }
 
 // Rounding the coefficients moves each peak and trough from where the design put it. This returns
-// those that aren't on the grid.
-fn moved_peaks(sections: [Section], wanted: Requirements, grid: [Point]) -> List<Point> {
-  var peaks = List<Point>()
+// the frequencies of those that aren't on the grid.
+fn moved_peaks(sections: [Section], wanted: Requirements, grid: [Point]) -> List<F64> {
+  var peaks = List<F64>()
   for index in 1..grid.size - 1 {
     (before, start, after) = (grid[index - 1], grid[index], grid[index + 1])
     (rise, fall) = (start.gain_db - before.gain_db, start.gain_db - after.gain_db)
@@ -84,7 +117,7 @@ fn moved_peaks(sections: [Section], wanted: Requirements, grid: [Point]) -> List
 
     reach = max(start.hz - before.hz, after.hz - start.hz)
     peak = climb(sections, wanted, start, reach, rise + fall > 0.0)
-    if peak.hz != start.hz { peaks.push(peak) }
+    if peak.hz != start.hz { peaks.push(peak.hz) }
   }
 
   peaks
@@ -116,12 +149,26 @@ pub fn total_gain_db(sections: [Section], wanted: Requirements, hz: F64) -> F64 
   wanted.timing.passes * chain_gain_db(sections, hz / wanted.sample_rate)
 }
 
-// The worst gain in a band is at one of its ends or at the peak of a ripple. An even grid would
-// miss the peaks, which crowd toward the edges, so this includes where the design put each of them.
+// The worst gain in a band is at one of its ends or at the peak of a ripple.
+fn band_ends(wanted: Requirements) -> List<F64> {
+  claim result.size == 2 * (wanted.keep + wanted.reject).size
+  claim every index, band in wanted.keep + wanted.reject {
+    identical(result[2 * index], band.from) and identical(result[2 * index + 1], top(band, wanted))
+  }
+
+  var ends = List<F64>()
+  for band in wanted.keep + wanted.reject {
+    ends.extend([band.from, min(band.to, wanted.sample_rate / 2.0)])
+  }
+
+  ends
+}
+
+// An even grid would miss the peaks, which crowd toward the edges, so this includes where the
+// design put each of them.
 fn frequencies(wanted: Requirements, mapping: Mapping, order: Order) -> List<F64> {
   rate = wanted.sample_rate
   var all = List.filled_by(even_steps + 1, step => rate / 2.0 * (F64(step) / F64(even_steps)))
-  for band in wanted.keep + wanted.reject { all.extend([band.from, min(band.to, rate / 2.0)]) }
 
   // A Chebyshev polynomial's peaks and zeros are the sines of multiples of pi / (2 order).
   steps = order * steps_per_order
@@ -136,8 +183,6 @@ fn frequencies(wanted: Requirements, mapping: Mapping, order: Order) -> List<F64
     all.append(mapping.frequencies(position, rate))
   }
 
-  all.sort_by(hz => hz)
-  all.dedup()
   all
 }
 
@@ -150,4 +195,42 @@ pub fn Response.meets(self, wanted: Requirements, sections: [Section]) -> Bool {
   error_db = max(least_error_db, error_db_per_sharpness * sharpness)
   @ripple_db + error_db <= wanted.ripple_db * 1.000001
     and @reduction_db - error_db >= wanted.reduction_db * 0.999999
+}
+
+// The claims about a response are written in terms of these definitions.
+
+pub spec fn are_gains_of(points: [Point], sections: [Section], wanted: Requirements) -> Bool {
+  every point in points { is_gain_of(point, sections, wanted) }
+}
+
+spec fn is_gain_of(point: Point, sections: [Section], wanted: Requirements) -> Bool {
+  identical(point.gain_db, total_gain_db(sections, wanted, point.hz))
+}
+
+// No point is worse than the two figures say. A figure that's NaN says nothing.
+pub spec fn covers_its_points(response: Response, wanted: Requirements) -> Bool {
+  every point in response.points {
+    (if is_in(wanted.keep, point.hz) and not response.ripple_db.is_nan() {
+      point.gain_db.abs() <= response.ripple_db
+    })
+      and if is_in(wanted.reject, point.hz) and not response.reduction_db.is_nan() {
+        -point.gain_db >= response.reduction_db
+      }
+  }
+}
+
+pub spec fn is_in(bands: [Band], hz: F64) -> Bool {
+  any band in bands { band.from <= hz <= band.to }
+}
+
+pub spec fn top(band: Band, wanted: Requirements) -> F64 { min(band.to, wanted.sample_rate / 2.0) }
+
+pub spec fn has_point(points: [Point], hz: F64) -> Bool {
+  hz.is_nan() or any point in points { point.hz == hz }
+}
+
+pub spec fn has_band_ends(points: [Point], wanted: Requirements) -> Bool {
+  every band in wanted.keep + wanted.reject {
+    has_point(points, band.from) and has_point(points, top(band, wanted))
+  }
 }

@@ -21,6 +21,7 @@ pub spec fn Stage.poles(self) -> Int {
 
 // Returns the sections that do to a recording's bands what `prototype` does to its own.
 pub fn to_sections(prototype: [Stage], mapping: Mapping) -> List<Section> fails DesignError {
+  claim if fails { fails :beyond_precision }
   claim if succeeds {
     result.size == match mapping.shape {
       :low_pass | :high_pass => prototype.size
