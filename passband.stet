@@ -56,6 +56,21 @@ pub data Cleaned { filter: Filter, samples: List<F64> }
 // Designs a filter and applies it. For several recordings, call `design` once and then `apply`.
 pub fn clean(wanted: Requirements, recording: [F64]) -> Cleaned fails DesignError | RecordingError {
   claim if succeeds { result.samples.size == recording.size }
+  claim if succeeds { result.filter.order <= wanted.max_order }
+
+  // It returns and refuses just what the two calls do, so all of their claims hold for it too.
+  claim if succeeds {
+    identical(result.filter, design(wanted))
+      and identical(result.samples, result.filter.apply(recording))
+  }
+
+  claim if design(wanted) fails expected { fails DesignError(error) and identical(error, expected) }
+  claim if design(wanted) returns filter {
+    (if filter.apply(recording) succeeds { succeeds })
+      and if filter.apply(recording) fails expected {
+        fails RecordingError(error) and error == expected
+      }
+  }
 
   filter = design(wanted)
   samples = filter.apply(recording)

@@ -76,9 +76,20 @@ fn expect_any_scale(filter: Filter, recording: [F64]) {
   }
 }
 
+test "clean holds to the caller's order limit, and reports a bad design before a bad sample" {
+  wanted = everyday(:low_pass, :butterworth)
+  expect passband.clean(Requirements { ..wanted, max_order: 13 }, [1.0]).filter.order == 13
+
+  expect passband.clean(Requirements { ..wanted, max_order: 12 }, [
+    each(1.0, F64.nan()),
+  ]) fails passband.DesignError.order_too_high(passband.OrderTooHigh { needed: 13, max_order: 12 })
+}
+
 test "clean designs and applies in one call, and passes on either kind of refusal" {
-  (wanted, recording) = (everyday(:band_stop, :chebyshev_2), tone(70.0, 100))
+  wanted = Requirements { ..everyday(:band_stop, :chebyshev_2), timing: each(Timing.all) }
+  recording = tone(70.0, 100)
   cleaned = passband.clean(wanted, recording)
+  expect cleaned.filter.requirements == wanted
   expect cleaned.filter.response == design(wanted).response
   expect cleaned.samples == design(wanted).apply(recording)
 
