@@ -9,7 +9,7 @@ import ./src/chain { filtered, is_all_finite, is_first_bad }
 import ./src/mapping { Mapping }
 import ./src/order { balanced_losses, formula_order, is_enough, is_lowest, lowest_order }
 import ./src/prototype
-import ./src/requirements { has_conflict, has_sound_bands, is_conflict }
+import ./src/requirements { has_conflict, has_sound_bands, is_conflict, is_first_mistake, is_valid }
 import ./src/response { are_gains_of, covers_its_points, has_band_ends, is_in }
 import ./src/section
 import ./src/stage
@@ -86,12 +86,19 @@ pub fn design(wanted: Requirements) -> Filter fails DesignError {
   claim if has_sound_bands(wanted) and has_conflict(wanted) { fails :overlap(_) }
   claim if fails :overlap(named) { is_conflict(wanted, named) }
 
+  // Mistakes come first, then the transitions, and then the order.
+  claim if not is_valid(wanted) { fails error and is_first_mistake(wanted, error) }
+  claim (fails :too_many_transitions) == (is_valid(wanted) and Mapping(wanted) fails)
+  claim if is_valid(wanted) and fails {
+    fails :too_many_transitions | :order_too_high(_) | :beyond_precision
+  }
+
   claim if succeeds {
     result.order <= wanted.max_order
       and is_lowest(result.order, formula_order(wanted, Mapping(wanted)))
   }
 
-  claim if requirements.check(wanted) succeeds and Mapping(wanted) returns edges {
+  claim if is_valid(wanted) and Mapping(wanted) returns edges {
     (fails :order_too_high(_)) == not is_enough(wanted.max_order, formula_order(wanted, edges))
   }
 

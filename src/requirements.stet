@@ -103,6 +103,8 @@ pub fn check(wanted: Requirements) fails DesignError {
   claim if succeeds { not has_conflict(wanted) }
   claim if has_sound_bands(wanted) and has_conflict(wanted) { fails :overlap(_) }
   claim if fails :overlap(named) { is_conflict(wanted, named) }
+  claim succeeds == is_valid(wanted)
+  claim if fails error { is_first_mistake(wanted, error) }
 
   if not (0.0 < wanted.sample_rate < F64.infinity()) { fail :bad_sample_rate }
   for band in wanted.keep { check_band(band, wanted.sample_rate) }
@@ -150,7 +152,46 @@ fn find_overlap(keep: [Band], reject: [Band]) -> Overlap? {
   none
 }
 
-// The claims about overlaps are written in terms of these definitions.
+// The claims about refusals are written in terms of these definitions.
+
+pub spec fn is_valid(wanted: Requirements) -> Bool {
+  has_usable_bands(wanted)
+    and is_positive(wanted.ripple_db)
+    and wanted.ripple_db < wanted.reduction_db <= 300.0
+}
+
+// Says that the mistake is real, and that there's none of the kinds listed above it.
+pub spec fn is_first_mistake(wanted: Requirements, error: DesignError) -> Bool {
+  match error {
+    :bad_sample_rate => not is_positive(wanted.sample_rate)
+    :bad_band(band) => is_first_unsound(wanted, band) and not (0.0 <= band.from < band.to)
+    :band_too_high(band) => is_first_unsound(wanted, band) and 0.0 <= band.from < band.to
+    :overlap(named) => has_sound_bands(wanted) and is_conflict(wanted, named)
+    :nothing_to_keep => has_sound_bands(wanted) and wanted.keep.is_empty()
+    :nothing_to_reject =>
+      has_sound_bands(wanted) and not wanted.keep.is_empty() and wanted.reject.is_empty()
+    :bad_ripple => has_usable_bands(wanted) and not is_positive(wanted.ripple_db)
+    :bad_reduction =>
+      has_usable_bands(wanted) and is_positive(wanted.ripple_db) and not is_valid(wanted)
+    :too_many_transitions | :order_too_high(_) | :beyond_precision => false
+  }
+}
+
+spec fn is_first_unsound(wanted: Requirements, named: Band) -> Bool {
+  (bands, highest) = (wanted.keep + wanted.reject, wanted.sample_rate / 2.0)
+  is_positive(wanted.sample_rate)
+    and bands.first_where(band => not is_sound(band, highest)) is some(first)
+    and identical(first, named)
+}
+
+spec fn has_usable_bands(wanted: Requirements) -> Bool {
+  has_sound_bands(wanted)
+    and not has_conflict(wanted)
+    and not wanted.keep.is_empty()
+    and not wanted.reject.is_empty()
+}
+
+spec fn is_positive(figure: F64) -> Bool { 0.0 < figure < F64.infinity() }
 
 spec fn share_a_frequency(a: Band, b: Band) -> Bool {
   any hz: F64 { a.from <= hz <= a.to and b.from <= hz <= b.to }
@@ -169,7 +210,7 @@ pub spec fn is_conflict(wanted: Requirements, named: Overlap) -> Bool {
 }
 
 pub spec fn has_sound_bands(wanted: Requirements) -> Bool {
-  0.0 < wanted.sample_rate < F64.infinity()
+  is_positive(wanted.sample_rate)
     and (every band in wanted.keep { is_sound(band, wanted.sample_rate / 2.0) })
     and every band in wanted.reject { is_sound(band, wanted.sample_rate / 2.0) }
 }

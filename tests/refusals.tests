@@ -1,0 +1,79 @@
+import passband { Band, DesignError, OrderTooHigh, Overlap, Requirements, design }
+import ./cases { everyday }
+
+// In the order in which they're reported.
+type Mistake =
+  | sample_rate
+  | keep_band
+  | reject_band
+  | overlap
+  | no_keep
+  | no_reject
+  | ripple
+  | reduction
+  | transitions
+  | order
+
+fn with_mistakes(mistakes: [Mistake]) -> Requirements {
+  var wanted = everyday(:low_pass, :butterworth)
+  if mistakes.has(:no_keep) { wanted.keep = [] }
+  if mistakes.has(:no_reject) { wanted.reject = [] }
+  for mistake in mistakes {
+    match mistake {
+      :sample_rate => wanted.sample_rate = -1.0
+      :keep_band => wanted.keep.push(Band.between(9.0, 8.0))
+      :reject_band => wanted.reject.push(Band.above(600.0))
+      :overlap => wanted.reject.push(Band.between(5.0, 6.0))
+      :no_keep | :no_reject => {}
+      :ripple => wanted.ripple_db = 0.0
+      :reduction => wanted.reduction_db = 301.0
+      :transitions => {
+        if not mistakes.has(:no_keep) { wanted.keep.push(Band.between(85.0, 90.0)) }
+        if not mistakes.has(:no_reject) { wanted.reject.push(Band.between(70.0, 75.0)) }
+      }
+      :order => wanted.max_order = 12
+    }
+  }
+
+  wanted
+}
+
+table refusal(mistake: Mistake) -> DesignError {
+  :sample_rate => :bad_sample_rate
+  :keep_band   => :bad_band(Band.between(9.0, 8.0))
+  :reject_band => :band_too_high(Band.above(600.0))
+  :overlap     => :overlap(Overlap { keep: Band.below(60.0), reject: Band.between(5.0, 6.0) })
+  :no_keep     => :nothing_to_keep
+  :no_reject   => :nothing_to_reject
+  :ripple      => :bad_ripple
+  :reduction   => :bad_reduction
+  :transitions => :too_many_transitions
+  :order       => :order_too_high(OrderTooHigh { needed: 13, max_order: 12 })
+}
+
+test "of two mistakes, the first in the documented order is reported" {
+  expect design(with_mistakes([])) succeeds
+  first = each(Mistake.all)
+  for second in Mistake.all[Int(first)..] {
+    // Nothing can overlap an empty list.
+    if first is :overlap and second is :no_keep | :no_reject { continue }
+    expect design(with_mistakes([second, first])) fails refusal(first)
+  }
+}
+
+test "each refusal's message says what's at fault" {
+  (error, words) = each(
+    (DesignError.bad_sample_rate, "sample_rate must be"),
+    (DesignError.bad_ripple, "ripple_db must be a finite number"),
+    (DesignError.bad_reduction, "reduction_db must be above ripple_db, and at most 300"),
+    (DesignError.nothing_to_keep, "no band to keep"),
+    (DesignError.nothing_to_reject, "no band to reject"),
+    (refusal(:keep_band), "the band 9 to 8 Hz must start"),
+    (refusal(:reject_band), "the band 600 Hz and up doesn't fit"),
+    (DesignError.too_many_transitions, "only twice"),
+    (DesignError.order_too_high(OrderTooHigh { needed: none, max_order: 9 }), "an unlimited order"),
+    (DesignError.beyond_precision, "too few digits"),
+  )
+
+  expect "{error}".contains(words)
+}
