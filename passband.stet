@@ -6,7 +6,7 @@ pub module
 must only panic explicitly
 
 import ./src/chain { filtered, is_all_finite, is_first_bad }
-import ./src/mapping { Mapping }
+import ./src/mapping { Mapping, alternates_too_often, has_shape }
 import ./src/order { balanced_losses, formula_order, is_enough, is_lowest, lowest_order }
 import ./src/prototype
 import ./src/requirements { has_conflict, has_sound_bands, is_conflict, is_first_mistake, is_valid }
@@ -80,7 +80,7 @@ pub fn clean(wanted: Requirements, recording: [F64]) -> Cleaned fails DesignErro
 // Returns the filter of the lowest order that meets the requirements.
 pub fn design(wanted: Requirements) -> Filter fails DesignError {
   claim if succeeds { identical(result.requirements, wanted) }
-  claim if succeeds { result.shape == Mapping(wanted).shape }
+  claim if succeeds { has_shape(wanted, result.shape) }
 
   claim if succeeds { not has_conflict(wanted) }
   claim if has_sound_bands(wanted) and has_conflict(wanted) { fails :overlap(_) }
@@ -88,7 +88,7 @@ pub fn design(wanted: Requirements) -> Filter fails DesignError {
 
   // Mistakes come first, then the transitions, and then the order.
   claim if not is_valid(wanted) { fails error and is_first_mistake(wanted, error) }
-  claim (fails :too_many_transitions) == (is_valid(wanted) and Mapping(wanted) fails)
+  claim (fails :too_many_transitions) == (is_valid(wanted) and alternates_too_often(wanted))
   claim if is_valid(wanted) and fails {
     fails :too_many_transitions | :order_too_high(_) | :beyond_precision
   }

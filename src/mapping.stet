@@ -3,7 +3,7 @@
 // higher number on. That number is the selectivity, and the nearer it is to 1, the harder the job.
 
 import math { pi }
-import ./requirements { Band, DesignError, Requirements }
+import ./requirements { Band, DesignError, Requirements, is_valid }
 
 pub type Shape = low_pass | high_pass | band_pass | band_stop
 
@@ -19,6 +19,8 @@ fn unwarp(warped: F64, sample_rate: F64) -> F64 { warped.atan() / pi * sample_ra
 // The requirements must have passed their check.
 pub fn Mapping.new(wanted: Requirements) -> Mapping fails DesignError {
   claim if fails { fails :too_many_transitions }
+  claim if is_valid(wanted) { fails == alternates_too_often(wanted) }
+  claim if is_valid(wanted) and succeeds { has_shape(wanted, result.shape) }
 
   rate = wanted.sample_rate
   keep = span(wanted.keep)
@@ -64,6 +66,14 @@ pub fn Mapping.frequencies(self, position: F64, sample_rate: F64) -> List<F64> {
 
 // Returns the narrowest band that holds all of these.
 fn span(bands: [Band]) -> Band {
+  claim if are_ranges(bands) {
+    every band in bands { result.from <= band.from and band.to <= result.to }
+  }
+
+  claim if are_ranges(bands) and not bands.is_empty() {
+    (any band in bands { band.from == result.from }) and any band in bands { band.to == result.to }
+  }
+
   var whole = Band { from: F64.infinity(), to: 0.0 }
   for band in bands {
     whole = Band { from: min(whole.from, band.from), to: max(whole.to, band.to) }
@@ -74,6 +84,9 @@ fn span(bands: [Band]) -> Band {
 
 // Returns the room that `others` leave around `inner`, or none if one of them reaches into it.
 fn gap_around(inner: Band, others: [Band]) -> Band? {
+  claim (result is not none)
+    == every band in others { band.to < inner.from or inner.to < band.from }
+
   var gap = Band.above(0.0)
   for band in others {
     if band.to < inner.from {
@@ -98,4 +111,37 @@ fn nested_widths(inner: Band, outer: Band, sample_rate: F64) -> (F64, F64, F64) 
   (below, above) = (warp(outer.from, sample_rate), warp(outer.to, sample_rate))
   square = low * high
   (square.sqrt(), high - low, min(square / below - below, above - square / above))
+}
+
+// The claims about shapes are written in terms of these definitions.
+
+pub spec fn has_shape(wanted: Requirements, shape: Shape) -> Bool {
+  match shape {
+    :low_pass => is_below(wanted.keep, wanted.reject)
+    :high_pass => is_below(wanted.reject, wanted.keep)
+    :band_pass => splits(wanted.keep, wanted.reject) and not splits(wanted.reject, wanted.keep)
+    :band_stop => splits(wanted.reject, wanted.keep) and not splits(wanted.keep, wanted.reject)
+  }
+}
+
+// Keep, reject, keep and reject, or the other way around.
+pub spec fn alternates_too_often(wanted: Requirements) -> Bool {
+  splits(wanted.keep, wanted.reject) and splits(wanted.reject, wanted.keep)
+}
+
+spec fn is_below(lower: [Band], upper: [Band]) -> Bool {
+  every a in lower {
+    every b in upper { a.to < b.from }
+  }
+}
+
+// Says that one of `inner` has one of `outer` on each side of it.
+spec fn splits(inner: [Band], outer: [Band]) -> Bool {
+  any band in inner {
+    (any below in outer { below.to < band.from }) and any above in outer { band.to < above.from }
+  }
+}
+
+spec fn are_ranges(bands: [Band]) -> Bool {
+  every band in bands { 0.0 <= band.from < band.to }
 }

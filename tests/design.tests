@@ -31,9 +31,11 @@ fn expect_sound(filter: Filter) {
 test "every shape and family meets its requirements, at odd and even orders" {
   shape = each(Shape.all)
   wanted = Requirements { ..everyday(shape, each(Family.all)), timing: each(Timing.all) }
-  filter = design(Requirements { ..wanted, reduction_db: each(1.0, 6.0, 20.0, 30.0, 40.0, 50.0) })
+  asked = Requirements { ..wanted, reduction_db: each(1.0, 6.0, 20.0, 30.0, 40.0, 50.0) }
+  filter = design(asked)
   expect filter.shape == shape
   expect_sound(filter)
+  model.expect_gains(filter.sections, asked)
 }
 
 fn expect_fair_outcome(drawn: Drawn) {
@@ -49,6 +51,9 @@ fn expect_fair_outcome(drawn: Drawn) {
   }
 
   expect_sound(filter)
+
+  // The model's plain arithmetic has too few digits for the others.
+  if not drawn.is_cramped() { model.expect_gains(filter.sections, wanted) }
 }
 
 test "any requirements get a sound filter of the lowest order, or a fair refusal" (drawn: Drawn) {
@@ -134,6 +139,13 @@ test "the response's points rise from 0 to half the sample rate, and follow a na
   for i in 1..points.size { expect points[i - 1].hz < points[i].hz }
   expect points.all(point => point.gain_db == filter.gain_db(point.hz))
   expect points.count(point => -45.0 < point.gain_db < -1.0) >= 5
+}
+
+test "a tone above half the sample rate counts as its alias" {
+  filter = design(everyday(each(Shape.all), :chebyshev_2))
+  for alias in [920.0, 1080.0, 3080.0] {
+    expect filter.gain_db(alias).is_near(filter.gain_db(80.0), 1e-9)
+  }
 }
 
 test "any numbers at all get a filter that meets them, or a refusal" (

@@ -145,3 +145,16 @@ fn straight_line(recording: [F64]) -> List<F64> {
     (1.0 - share) * recording[0] + share * recording[last]
   })
 }
+
+// Checks the coefficients themselves against what was asked, without the package's own measuring.
+pub fn expect_gains(sections: [Section], wanted: Requirements) {
+  scale = if wanted.timing is :zero_delay { 20.0 } else { 10.0 }
+  for hz in sweep(wanted.keep, wanted.sample_rate, 100) {
+    gain_db = scale * power_gain(sections, hz / wanted.sample_rate).log10()
+    expect gain_db.abs() <= wanted.ripple_db
+  }
+
+  for hz in sweep(wanted.reject, wanted.sample_rate, 100) {
+    expect scale * power_gain(sections, hz / wanted.sample_rate).log10() <= -wanted.reduction_db
+  }
+}

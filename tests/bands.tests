@@ -1,0 +1,75 @@
+// Requirements with any number of bands, in any arrangement.
+import passband { Band, Family, Requirements, Shape, design }
+import ./model
+
+type Role = kept | rejected | free
+
+// The last slot goes up to half the sample rate.
+fn slot(index: Int) -> Band { Band.between(110.0 * F64(index), 110.0 * F64(index) + 60.0) }
+
+fn arranged(roles: [Role], family: Family) -> Requirements {
+  var keep = List<Band>(), reject = List<Band>()
+  for index in [3, 0, 4, 1, 2] {
+    match roles[index] {
+      :kept => keep.push(slot(index))
+      :rejected => reject.push(slot(index))
+      :free => {}
+    }
+  }
+
+  Requirements { sample_rate: 1000.0, keep, reject, ripple_db: 0.5, reduction_db: 30.0, family }
+}
+
+// Joins each run of bands that have the same role, and stretches the outer ones to the ends.
+fn merged(roles: [Role], wanted: Requirements) -> Requirements {
+  var runs = List<(Role, Band)>()
+  for index, role in roles {
+    if role is :free { continue }
+    if runs.last() is some((last, _)) and last == role {
+      runs[runs.size - 1].1.to = slot(index).to
+    } else {
+      runs.push((role, slot(index)))
+    }
+  }
+
+  runs[0].1.from = 0.0
+  runs[runs.size - 1].1.to = F64.infinity()
+  Requirements {
+    ..wanted,
+    keep: runs.filter(run => run.0 is :kept).map(run => run.1),
+    reject: runs.filter(run => run.0 is :rejected).map(run => run.1),
+  }
+}
+
+test "each arrangement of up to five bands gets its shape, its gains and the lowest order" {
+  roles = [each(Role.all), each(Role.all), each(Role.all), each(Role.all), each(Role.all)]
+  var pattern = roles.filter(role => role is not :free)
+  pattern.dedup()
+  for family in Family.all {
+    wanted = arranged(roles, family)
+    shape: Shape = match pattern {
+      [] | [:rejected] => {
+        expect design(wanted) fails :nothing_to_keep
+        continue
+      }
+      [:kept] => {
+        expect design(wanted) fails :nothing_to_reject
+        continue
+      }
+      [:kept, :rejected] => :low_pass
+      [:rejected, :kept] => :high_pass
+      [:rejected, :kept, :rejected] => :band_pass
+      [:kept, :rejected, :kept] => :band_stop
+      else => {
+        expect design(wanted) fails :too_many_transitions
+        continue
+      }
+    }
+
+    filter = design(wanted)
+    expect filter.shape == shape
+    expect model.is_possible(merged(roles, wanted), filter.order)
+    expect not model.is_possible(merged(roles, wanted), filter.order - 1)
+    model.expect_gains(filter.sections, wanted)
+  }
+}
