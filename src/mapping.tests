@@ -40,3 +40,19 @@ test "bands that alternate three times are refused" {
   expect mapping(odd, even) fails :too_many_transitions
   expect mapping(even, odd) fails :too_many_transitions
 }
+
+test "the frequencies for a position are those that the shape's substitution takes there" {
+  (shape, position) = (each(Shape.all), each(0.3, 1.0, 4.0))
+  is_band = shape is :band_pass | :band_stop
+  center = if is_band { 0.4 } else { 0.0 }
+  found = Mapping { shape, center, width: 0.25, selectivity: 2.0 }.frequencies(position, 1200.0)
+  expect found.size == if is_band { 2 } else { 1 }
+  expect not is_band or found[0] < found[1]
+
+  for hz in found {
+    warped = (pi * hz / 1200.0).tan()
+    distance = (warped - center * center / warped).abs() / 0.25
+    substituted = if shape is :low_pass | :band_pass { distance } else { 1.0 / distance }
+    expect substituted.is_near(position, 1e-12)
+  }
+}

@@ -51,3 +51,10 @@ test "edges that are one float apart are refused" {
   wanted = edges([Band.below(edge)], [Band.above(edge.nextafter(1.0))], 60.0)
   expect order_for(Requirements { ..wanted, family: each(Family.all) }) fails :order_too_high(_)
 }
+
+test "edges that warping has swapped need an unlimited order" {
+  wanted = edges([Band.below(0.2)], [Band.above(0.3)], 60.0)
+  swapped = Mapping { ..Mapping(wanted), selectivity: F64(1).nextafter(0.0) }
+  expect formula_order(Requirements { ..wanted, family: each(Family.all) }, swapped)
+    == F64.infinity()
+}

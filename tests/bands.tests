@@ -9,7 +9,7 @@ fn slot(index: Int) -> Band { Band.between(110.0 * F64(index), 110.0 * F64(index
 
 fn arranged(roles: [Role], family: Family) -> Requirements {
   var keep = List<Band>(), reject = List<Band>()
-  for index in [3, 0, 4, 1, 2] {
+  for index in [3, 1, 4, 0, 2] {
     match roles[index] {
       :kept => keep.push(slot(index))
       :rejected => reject.push(slot(index))
@@ -67,6 +67,13 @@ test "each arrangement of up to five bands gets its shape, its gains and the low
     }
 
     filter = design(wanted)
+    backward = Requirements {
+      ..wanted,
+      keep: wanted.keep.reversed(),
+      reject: wanted.reject.reversed(),
+    }
+
+    expect design(backward).sections == filter.sections
     expect filter.shape == shape
     expect model.is_possible(merged(roles, wanted), filter.order)
     expect not model.is_possible(merged(roles, wanted), filter.order - 1)

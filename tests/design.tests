@@ -1,3 +1,4 @@
+import math { pi }
 import passband { Band, Family, Filter, Requirements, Shape, Timing, design }
 import ./cases { Drawn, drawn_evenly, everyday, with_edges }
 import ./model
@@ -62,6 +63,27 @@ test "any requirements get a sound filter of the lowest order, or a fair refusal
 
 test "so do requirements that are spread evenly" (seed: u64) {
   expect_fair_outcome(drawn_evenly(seed))
+}
+
+test "every order up to 100 can be had, and no limit is higher" {
+  set_time_limit(120s)
+  expect passband.Order.of(101) is none
+
+  // At this rate, the edges warp to 1 and 1.02. The loss has to grow halfway to the order's reach.
+  (family, order) = (each(Family.all), each(1..101))
+  square = model.polynomial(family, order - 1, 1.02) * model.polynomial(family, order, 1.02)
+  filter = design(Requirements {
+    sample_rate: pi,
+    keep: [Band.below(F64(1).atan())],
+    reject: [Band.above(F64(1.02).atan())],
+    ripple_db: 10.0 * F64(2).log10(),
+    reduction_db: 10.0 * (1.0 + square).log10(),
+    family,
+    max_order: 100,
+  })
+
+  expect filter.order == order
+  expect_sound(filter)
 }
 
 test "the order is limited to 32 unless the caller says otherwise" {

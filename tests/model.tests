@@ -63,7 +63,7 @@ fn distance(frequency: F64, center: F64) -> F64 {
   if center == 0.0 { frequency } else { (frequency - center * center / frequency).abs() }
 }
 
-fn polynomial(family: Family, order: Int, x: F64) -> F64 {
+pub fn polynomial(family: Family, order: Int, x: F64) -> F64 {
   if family is :butterworth { return x.powi(order) }
   var before = x, value = 1.0
   for _ in 0..order {
