@@ -1,3 +1,4 @@
+import math { pi }
 import passband { Band, Family, Filter, Requirements, Shape, Timing, design }
 import ./cases { drawn_evenly, everyday, noise }
 import ./model { largest_difference, tone }
@@ -21,6 +22,28 @@ test "a tone comes out as loud as the response says" {
   for hz in [10.0, 30.0, 60.0, 80.0, 100.0, 150.0] {
     steady = filter.apply(tone(hz, 6000))[5000..]
     expect (2.0 * power(steady)).sqrt().is_near(F64(10).pow(filter.gain_db(hz) / 20.0), 1e-7)
+  }
+}
+
+// A gain in decibels has no sign, so the response would look the same if the output were negated.
+test "a forward run doesn't turn the recording upside down" {
+  shape = each(Shape.all)
+  wanted = everyday(shape, each(Family.all))
+  filter = design(Requirements { ..wanted, reduction_db: each(1.0, 6.0, 20.0, 30.0, 40.0) })
+
+  // These are the tones that each shape doesn't shift, in radians per sample.
+  angles: List<F64> = match shape {
+    :low_pass => [0.0]
+    :high_pass => [pi]
+    :band_pass => [2.0 * ((0.06 * pi).tan() * (0.1 * pi).tan()).sqrt().atan()]
+    :band_stop => [0.0, pi]
+  }
+
+  for angle in angles {
+    recording = List.filled_by(3000, n => (angle * F64(n)).cos())
+    gain = model.power_gain(filter.sections, angle / (2.0 * pi)).sqrt()
+    expected = recording[2900..].map(x => gain * x)
+    expect largest_difference(filter.apply(recording)[2900..], expected) < 1e-9
   }
 }
 
