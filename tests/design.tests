@@ -39,6 +39,29 @@ test "every shape and family meets its requirements, at odd and even orders" {
   model.expect_gains(filter.sections, asked)
 }
 
+// The two Chebyshev families need the same order, so either would meet the other's requirements.
+test "the gain follows the curve of the family that was asked for" {
+  (shape, family) = (each(Shape.low_pass, :high_pass), each(Family.all))
+  filter = design(Requirements { ..everyday(shape, family), reduction_db: each(20.0, 30.0) })
+  (keep_edge, reject_edge) = if shape is :low_pass { (0.06, 0.1) } else { (0.1, 0.06) }
+
+  // The loss is a polynomial in the warped frequency, and type 2 turns that about the reject edge.
+  edge = if family is :chebyshev_2 { reject_edge } else { keep_edge }
+  for step in 1..50 {
+    frequency = F64(step) / 100.0
+    ratio = (pi * frequency).tan() / (pi * edge).tan()
+    position = if shape is :low_pass { ratio } else { 1.0 / ratio }
+    growth = match family {
+      :butterworth | :chebyshev_1 => model.polynomial(family, filter.order, position)
+      :chebyshev_2 => 1.0 / model.polynomial(family, filter.order, 1.0 / position)
+    }
+
+    loss_at_edge = (1.0 / model.power_gain(filter.sections, edge) - 1.0).sqrt()
+    expected = 1.0 / (1.0 + (loss_at_edge * growth).powi(2))
+    expect model.power_gain(filter.sections, frequency).is_near(expected, 1e-9)
+  }
+}
+
 fn expect_fair_outcome(drawn: Drawn) {
   wanted = drawn.requirements()
   if not model.is_possible(wanted, wanted.max_order) {
