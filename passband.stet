@@ -7,7 +7,9 @@ must only panic explicitly
 
 import ./src/chain { filtered, is_all_finite, is_first_bad }
 import ./src/mapping { Mapping, alternates_too_often, has_shape }
-import ./src/order { balanced_losses, formula_order, is_enough, is_lowest, lowest_order }
+import ./src/order {
+  balanced_losses, formula_order, is_enough, is_fair_refusal, is_lowest, lowest_order,
+}
 import ./src/prototype
 import ./src/requirements { has_conflict, has_sound_bands, is_conflict, is_first_mistake, is_valid }
 import ./src/response { are_gains_of, covers_its_points, has_band_ends, is_in }
@@ -100,6 +102,10 @@ pub fn design(wanted: Requirements) -> Filter fails DesignError {
 
   claim if is_valid(wanted) and Mapping(wanted) returns edges {
     (fails :order_too_high(_)) == not is_enough(wanted.max_order, formula_order(wanted, edges))
+  }
+
+  claim if fails :order_too_high(refusal) {
+    is_fair_refusal(refusal, formula_order(wanted, Mapping(wanted)), wanted.max_order)
   }
 
   claim if succeeds {

@@ -38,12 +38,16 @@ pub fn lowest_order(needed: F64, max_order: Order) -> Order fails DesignError {
   claim succeeds == is_enough(max_order, needed)
   claim if succeeds { result <= max_order and is_lowest(result, needed) }
   claim if fails { fails :order_too_high(_) }
+  claim if fails :order_too_high(refusal) { is_fair_refusal(refusal, needed, max_order) }
 
   least = needed - rounding_allowance
   for order in 1..max_order + 1 {
     if F64(order) >= least { return order }
   }
 
+  prove not (F64(max_order) >= least)
+  prove least.is_nan() or least.ceil() >= least
+  prove if least.ceil().to_int() is some(whole) { F64(whole) == least.ceil() }
   fail :order_too_high(OrderTooHigh { needed: least.ceil().to_int(), max_order })
 }
 
@@ -65,4 +69,10 @@ pub spec fn is_enough(order: Order, needed: F64) -> Bool { F64(order) >= needed 
 
 pub spec fn is_lowest(order: Order, needed: F64) -> Bool {
   is_enough(order, needed) and every lower in 1..order { not is_enough(lower, needed) }
+}
+
+// The refusal names the caller's own limit, and an order above it that would be enough.
+pub spec fn is_fair_refusal(refusal: OrderTooHigh, needed: F64, max_order: Order) -> Bool {
+  refusal.max_order == max_order
+    and if refusal.needed is some(order) { order > max_order and F64(order) >= needed - 1e-9 }
 }

@@ -46,6 +46,16 @@ test "the limit itself is allowed, and a refusal says what would be needed" {
   expect "{error}".starts_with("the requirements need order 16, but max_order is 15: ")
 }
 
+test "a refusal names the order that a higher limit would get, even for an exact fit" {
+  (order, fraction) = (each(2..101), each(-0.5, 0.0, 5e-10))
+  needed = F64(order) + fraction
+  expect lowest_order(needed, 100) == order
+  expect lowest_order(needed, order - 1) fails DesignError.order_too_high(OrderTooHigh {
+    needed: order,
+    max_order: order - 1,
+  })
+}
+
 test "edges that are one float apart are refused" {
   edge = F64(each(1..100)) / 100.0
   wanted = edges([Band.below(edge)], [Band.above(edge.nextafter(1.0))], 60.0)
