@@ -182,6 +182,7 @@ test "the response's points rise from 0 to half the sample rate, and follow a na
   points = filter.response.points
   expect points.first()?.hz == 0.0 and points.last()?.hz == 500.0
   for i in 1..points.size { expect points[i - 1].hz < points[i].hz }
+  for i in 1..points.size { expect points[i].hz - points[i - 1].hz < 2.0 }
   expect points.all(point => point.gain_db == filter.gain_db(point.hz))
   expect points.count(point => -45.0 < point.gain_db < -1.0) >= 5
 }
