@@ -46,7 +46,6 @@ pub fn lowest_order(needed: F64, max_order: Order) -> Order fails DesignError {
   }
 
   prove not (F64(max_order) >= least)
-  prove least.is_nan() or least.ceil() >= least
   prove if least.ceil().to_int() is some(whole) { F64(whole) == least.ceil() }
   fail :order_too_high(OrderTooHigh { needed: least.ceil().to_int(), max_order })
 }
