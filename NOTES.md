@@ -19,6 +19,6 @@
 - A whole order usually does better than was asked. What's spare is shared between the ripple and the reduction, so the coefficients differ from those of tools that meet the ripple exactly.
 - The shape follows from the bands alone, even where another shape could have a lower order.
 - Keep bands may overlap each other, and so may reject bands.
-- If requirements have several mistakes, the first is reported: the sample rate, each band, an overlap, an empty list, the ripple, the reduction, the transitions, and then the order.
+- If requirements have several mistakes, the first is reported: the sample rate, each keep band, each reject band, an overlap, an empty keep list, an empty reject list, the ripple, the reduction, the transitions, and then the order.
 - An empty recording gives an empty result.
 - Zero delay pads each end for as long as the filter takes to settle, but by at most a million samples or the recording's length, whichever is more. A slower filter than that is less exact on a short recording.

@@ -63,7 +63,7 @@ Each prints as a message, such as "the keep band 0 to 40 Hz overlaps the reject 
 | `overlap` | A keep band and a reject band share a frequency, even just an end. It holds both bands. |
 | `order_too_high` | The order would be over `max_order`. It holds the order that's `needed`. |
 | `too_many_transitions` | The bands alternate more than twice. Apply several filters in turn. |
-| `beyond_precision` | Rounding would make the filter unstable, or make it miss the requirements. That takes a tiny ripple, or an edge extremely near another, 0 Hz or half the sample rate. |
+| `beyond_precision` | Rounding would make the filter unstable, make it miss the requirements, or hide whether it meets them. That takes a tiny ripple, or an edge extremely near another, 0 Hz or half the sample rate. |
 | `bad_band`, `band_too_high` | A band must have some width, and lie between 0 Hz and half the sample rate. |
 | `bad_sample_rate`, `bad_ripple`, `bad_reduction` | Each must be finite and above 0. The reduction must be above the ripple, and at most 300 dB. |
 | `nothing_to_keep`, `nothing_to_reject` | A list is empty. |
@@ -78,16 +78,25 @@ A `RecordingError` is `not_finite`, with the index of the first NaN or infinity,
 ## What's proved, checked and tested
 **Proved,** given what the standard library claims of itself:
 - A cleaned recording has exactly as many samples as its input.
+- A recording gets `not_finite` exactly when it holds a NaN or an infinity, and the index is that of the first. It gets `overflow` only if filtering it gave such a sample, and an empty one is never refused. That ordinary recordings don't overflow is only tested.
+- `clean` returns and refuses just what `design` and then `apply` do, so everything here holds for it too.
 - No filter is returned if a keep band and a reject band share a frequency. If the sample rate and each band are valid, the refusal is `overlap`, and the two bands that it names do share one.
-- The order is the lowest whole number that reaches the design formula's value, less a billionth for rounding. Valid requirements get `order_too_high` exactly when that's over `max_order`. The formula itself, and that the sections have that order, are only tested.
+- Requirements with mistakes are refused for the first, in the order that NOTES.md gives. Valid ones can only get `too_many_transitions`, `order_too_high` or `beyond_precision`. Nothing is proved about when they get the last.
+- The shape follows from where the bands lie, and valid requirements get `too_many_transitions` exactly when they alternate more than twice.
+- The order is the lowest whole number that reaches the design formula's value, less a billionth for rounding. Valid requirements that fit a shape get `order_too_high` exactly when that's over `max_order`. The refusal holds your own limit, and any order that it names is higher and would be enough. The formula itself, and the band edges that go into it, are only tested.
+- A filter holds the requirements that you gave, and has as many sections as its order and shape call for. Their coefficients are only tested.
+- The response is that of the filter's own sections. Each point's gain is what `gain_db` gives there, both ends of every band are among the points, and no point in a band is worse than the response's two figures. The arithmetic of `gain_db` is only tested.
+- The padding that's chosen for zero delay is the estimated settling time, cut short only by the limit in NOTES.md. The estimate, and that the passes really get that padding, are only tested.
 
 **Checked on every call,** with a proof that nothing is returned unchecked:
 - Every section is stable: its rounded coefficients are finite, and put both poles inside the unit circle.
-- The measured ripple and reduction meet the requirements, to within a millionth of each figure. The measuring is only tested.
+- The measured ripple and reduction meet the requirements, to within a millionth of each figure, and so does the gain at each measured point in a band. The frequencies between those points are only tested.
+- Every cleaned sample is finite.
 
 **Only tested:**
-- The orders match well-known values, and a separate search finds that one less wouldn't do.
-- The gain meets the requirements all across each band, and `beyond_precision` isn't given for ordinary ones.
-- The samples follow the sections' equations, and tones come out as loud as the response says.
-- Zero delay shifts nothing, in long and short recordings.
+- The orders match well-known values, every order up to 100 can be had, and a separate search finds that one less wouldn't do.
+- The gain meets the requirements all across each band, also when it's worked out from the coefficients without the package's help. It follows the curve of the family that was asked for.
+- The measuring finds a peak that rounding has moved, and `beyond_precision` isn't given for ordinary requirements.
+- A forward run follows the sections' equations. Tones come out as loud as the response says, and the right way up.
+- Zero delay shifts nothing, in long and short recordings. Its samples match a plain model that has no passes and no padding, and it removes an offset and a drift if 0 Hz is rejected.
 - Rounding noise stays small at the highest orders.
