@@ -1,4 +1,5 @@
-import passband { Family, Shape }
+import math { tau }
+import passband { Band, Family, Requirements, Shape, design }
 import random
 import ./cases { steepest }
 import ./model { largest_difference }
@@ -13,4 +14,19 @@ test "rounding adds less than a billionth, even at the highest orders" {
   for _ in 0..10_000 { noise.push(rng.normal()) }
   tripled = filter.apply(noise.map(x => 3.0 * x))
   expect largest_difference(filter.apply(noise), tripled.map(x => x / 3.0)) < 1e-9
+}
+
+test "hum in a fast recording falls by the whole reduction, and isn't replaced by rounding noise" {
+  set_time_limit(120s)
+  filter = design(Requirements {
+    sample_rate: 1e6,
+    keep: [Band.below(10.0), Band.above(250.0)],
+    reject: [Band.between(49.0, 51.0)],
+    ripple_db: 0.1,
+    reduction_db: 240.0,
+  })
+
+  hum = List.filled_by(2_000_000, n => (tau * F64(n % 20_000) / 20_000.0).sin())
+  left = largest_difference(filter.apply(hum).last_items(20_000), List.filled(20_000, 0.0))
+  expect 20.0 * left.log10() <= -240.0
 }
