@@ -1,7 +1,7 @@
 import math { tau }
 import passband { Band, Family, Requirements, Shape, design }
 import random
-import ./cases { steepest }
+import ./cases { steepest, with_edges }
 import ./model { largest_difference }
 
 // In exact arithmetic, tripling the input would triple the output, so any difference is rounding.
@@ -29,4 +29,18 @@ test "hum in a fast recording falls by the whole reduction, and isn't replaced b
   hum = List.filled_by(2_000_000, n => (tau * F64(n % 20_000) / 20_000.0).sin())
   left = largest_difference(filter.apply(hum).last_items(20_000), List.filled(20_000, 0.0))
   expect 20.0 * left.log10() <= -240.0
+}
+
+// The edges come as near as a millionth of the sample rate to either end. The tone is at one of
+// them, where the sections resonate.
+test "rounding adds less than a trillionth, however near the edges are to 0 Hz or the top" {
+  set_time_limit(120s)
+  (shape, family, decade) = (each(Shape.all), each(Family.all), each(0..5))
+  hz = [0.6, 1.0, 1.7, 3.0].map(it => it * 10.0 / F64(10).powi(decade))
+  at = if each(false, true) { hz.reversed().map(it => 500.0 - it) } else { hz }
+  filter = design(with_edges(shape, family, [at[0], at[1], at[2], at[3]]))
+
+  recording = model.tone(at[1], 200_000)
+  tripled = filter.apply(recording.map(x => 3.0 * x))
+  expect largest_difference(filter.apply(recording), tripled.map(x => x / 3.0)) < 1e-12
 }
