@@ -1,6 +1,7 @@
 // Runs recordings through a chain of sections.
 
 import ./requirements { Timing }
+import ./running { Running }
 import ./section { Section }
 
 pub type RecordingError = not_finite(Int) | overflow
@@ -130,12 +131,9 @@ fn settling_time(sections: [Section]) -> F64 {
   14.0 * slowest + 2.0 * F64(sections.size)
 }
 
-// A section, and the two sums that it carries to later samples in the transposed direct form II.
-type Running { section: Section, next: F64 = 0.0, after_next: F64 = 0.0 }
-
 // Filters the samples in place, starting from silence.
 fn run(sections: [Section], edit samples: [F64]) {
-  var chain = sections.map(section => Running { section })
+  var chain = sections.map(section => Running(section))
   for index, edit sample in samples {
     var value = sample
     for edit link in chain { value = link.step(value) }
@@ -143,20 +141,6 @@ fn run(sections: [Section], edit samples: [F64]) {
     if index % fade_interval == 0 {
       for edit link in chain { link.stop_if_faded() }
     }
-  }
-}
-
-fn Running.step(edit self, input: F64) -> F64 {
-  output = @section.b0 * input + @next
-  @next = @section.b1 * input + @after_next - @section.a1 * output
-  @after_next = @section.b2 * input - @section.a2 * output
-  output
-}
-
-// In silence, rounding can keep the sums subnormal forever, and processors are very slow on those.
-fn Running.stop_if_faded(edit self) {
-  if @next.abs() < F64.smallest_normal() and @after_next.abs() < F64.smallest_normal() {
-    (@next, @after_next) = (0.0, 0.0)
   }
 }
 
