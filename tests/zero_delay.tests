@@ -1,4 +1,5 @@
-import passband { Family, Filter, Requirements, Shape, design }
+import math { tau }
+import passband { Band, Family, Filter, Requirements, Shape, design }
 import ./cases { everyday, noise, steepest, with_edges }
 import ./model { largest_difference, tone }
 
@@ -109,4 +110,19 @@ test "a filter that's far slower than the recording is long leaves just its tren
   slow = with_edges(:low_pass, :butterworth, [0.0, 0.0005, 0.002, 0.0])
   cleaned = design(Requirements { ..slow, timing: :zero_delay }).apply([0.0, 5.0, -3.0, 7.0, 4.0])
   expect largest_difference(cleaned, [0.0, 1.0, 2.0, 3.0, 4.0]) < 0.001
+}
+
+test "a narrow notch takes the hum out of ten seconds of sound" {
+  set_time_limit(120s)
+  filter = design(Requirements {
+    sample_rate: 48_000.0,
+    keep: [Band.below(49.9), Band.above(50.1)],
+    reject: [Band.between(49.95, 50.05)],
+    ripple_db: 0.1,
+    reduction_db: 60.0,
+    timing: :zero_delay,
+  })
+
+  hum = List.filled_by(480_001, n => (tau * F64(n % 960) / 960.0).sin())
+  expect largest_difference(filter.apply(hum), List.filled(hum.size, 0.0)) <= 0.001
 }
