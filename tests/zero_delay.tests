@@ -1,6 +1,6 @@
 import math { tau }
 import passband { Band, Family, Filter, Requirements, Shape, design }
-import ./cases { everyday, noise, steepest, with_edges }
+import ./cases { drawn_evenly, everyday, noise, steepest, with_edges }
 import ./model { largest_difference, tone }
 
 fn zero_delay(shape: Shape, family: Family) -> Filter {
@@ -125,4 +125,19 @@ test "a narrow notch takes the hum out of ten seconds of sound" {
 
   hum = List.filled_by(480_001, n => (tau * F64(n % 960) / 960.0).sin())
   expect largest_difference(filter.apply(hum), List.filled(hum.size, 0.0)) <= 0.001
+}
+
+// The band's edge is on one of the waves that make up the recording, which takes the filter up to
+// billions of samples to tell from its neighbors.
+test "the samples are the plain model's, however slowly the filter settles" {
+  (shape, family) = (each(Shape.band_pass, :band_stop), each(Family.all))
+  (hz, width) = (each(50.0, 250.0, 400.0), F64(10).powi(-each(0..7)))
+  edges = [hz - width, hz, hz + width, hz + 2.0 * width]
+  filter = design(Requirements { ..with_edges(shape, family, edges), timing: :zero_delay })
+  for size in [11, 41] { expect_like_model(filter, noise(1, size), 1e-5) }
+}
+
+test "so they are for any requirements" (seed: u64, size: u8) {
+  wanted = Requirements { ..drawn_evenly(seed).requirements(), timing: :zero_delay }
+  expect_like_model(design(wanted) catch _ { return }, noise(seed, size), 1e-5)
 }
