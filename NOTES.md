@@ -21,4 +21,3 @@
 - Keep bands may overlap each other, and so may reject bands.
 - If requirements have several mistakes, the first is reported: the sample rate, each keep band, each reject band, an overlap, an empty keep list, an empty reject list, the ripple, the reduction, the transitions, and then the order.
 - An empty recording gives an empty result.
-- Zero delay pads each end for as long as the filter takes to settle, but by at most a million samples or the recording's length, whichever is more. A slower filter than that is less exact on a short recording.

@@ -86,7 +86,6 @@ A `RecordingError` is `not_finite`, with the index of the first NaN or infinity,
 - The order is the lowest whole number that reaches the design formula's value, less a billionth for rounding. Valid requirements that fit a shape get `order_too_high` exactly when that's over `max_order`. The refusal holds your own limit, and any order that it names is higher and would be enough. The formula itself, and the band edges that go into it, are only tested.
 - A filter holds the requirements that you gave, and has as many sections as its order and shape call for. Their coefficients are only tested.
 - The response is that of the filter's own sections. Each point's gain is what `gain_db` gives there, both ends of every band are among the points, and no point in a band is worse than the response's two figures. The arithmetic of `gain_db` is only tested.
-- The padding that's chosen for zero delay is the estimated settling time, cut short only by the limit in NOTES.md. The estimate, and that the passes really get that padding, are only tested.
 
 **Checked on every call,** with a proof that nothing is returned unchecked:
 - Every section is stable: its rounded coefficients are finite, and put both poles inside the unit circle.

@@ -18,10 +18,6 @@ pub RecordingError is Shown {
 // How many samples go by between looks for a section that has faded out.
 const fade_interval = 64
 
-// A filter can take billions of samples to settle. So that it can't fill the memory, the padding at
-// each end is at most this long, or as long as the recording.
-const padding_allowance = 1_000_000
-
 // Returns the cleaned recording, or refuses it.
 pub fn apply(sections: [Section], timing: Timing, recording: [F64]) -> List<F64>
     fails RecordingError {
@@ -70,7 +66,21 @@ fn forward_and_backward(sections: [Section], recording: [F64]) -> List<F64> {
 
   if recording.is_empty() { return [] }
 
-  padding = padding_size(settling_time(sections), recording.size)
+  var samples = if settling_time(sections).to_int(0, recording.size - 1) is some(padding) {
+    with_padding(sections, recording, padding)
+  } else {
+    as_cycle(sections, recording)
+  }
+
+  gain = steady_gain(sections).powi(2)
+  for index, edit sample in samples { sample += gain * trend(recording, index) }
+  samples
+}
+
+fn with_padding(sections: [Section], recording: [F64], padding: Size) -> List<F64> {
+  require padding < recording.size
+  claim result.size == recording.size
+
   size = recording.size + 2 * padding
   var samples = List.filled_by(size, index => deviation(recording, index - padding))
   for _ in 0..2 {
@@ -80,22 +90,30 @@ fn forward_and_backward(sections: [Section], recording: [F64]) -> List<F64> {
 
   samples.truncate(padding + recording.size)
   samples.remove_range(0, padding)
-
-  gain = steady_gain(sections).powi(2)
-  for index, edit sample in samples { sample += gain * trend(recording, index) }
   samples
 }
 
-// Returns how many samples to add at each end.
-fn padding_size(settling: F64, recording_size: Size) -> Size {
-  spec limit = max(recording_size, 1_000_000)
+// A filter can take billions of samples to settle. But the continued recording repeats, so one
+// cycle of it can stand for an endless run-up. It's several times the work for each sample.
+fn as_cycle(sections: [Section], recording: [F64]) -> List<F64> {
+  require recording.size > 0
+  claim result.size == recording.size
 
-  // It's never over the limit, and only the limit cuts it short.
-  claim result <= limit
-  claim if settling.to_int() is some(needed) and needed >= 0 { result == min(needed, limit) }
-  claim if settling >= 1e18 { result == limit }
+  half_cycle = max(recording.size - 1, 1)
+  var cycle = List.filled_by(2 * half_cycle, index => deviation(recording, index))
+  for _ in 0..2 {
+    for section in sections {
+      var link = [Running(section)]
+      for index, sample in cycle { _ = step(edit link, index, sample) }
+      link[0].repeat_forever(half_cycle)
+      for index, edit sample in cycle { sample = step(edit link, index, sample) }
+    }
 
-  settling.to_int_clamped(0, max(recording_size, padding_allowance))
+    cycle.reverse()
+  }
+
+  cycle.truncate(recording.size)
+  cycle
 }
 
 // Returns a point on the straight line from the first sample to the last.
@@ -134,14 +152,17 @@ fn settling_time(sections: [Section]) -> F64 {
 // Filters the samples in place, starting from silence.
 fn run(sections: [Section], edit samples: [F64]) {
   var chain = sections.map(section => Running(section))
-  for index, edit sample in samples {
-    var value = sample
-    for edit link in chain { value = link.step(value) }
-    sample = value
-    if index % fade_interval == 0 {
-      for edit link in chain { link.stop_if_faded() }
-    }
+  for index, edit sample in samples { sample = step(edit chain, index, sample) }
+}
+
+fn step(edit chain: [Running], index: Size, sample: F64) -> F64 {
+  var value = sample
+  for edit link in chain { value = link.step(value) }
+  if index % fade_interval == 0 {
+    for edit link in chain { link.stop_if_faded() }
   }
+
+  value
 }
 
 // The claims about refusals are written in terms of these definitions.

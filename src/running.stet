@@ -53,3 +53,45 @@ pub fn Running.stop_if_faded(edit self) {
     (@next.value, @after_next.value) = (0.0, 0.0)
   }
 }
+
+// The section has had 2 * half_cycle samples since silence. This leaves it as if they had been
+// repeated forever.
+pub fn Running.repeat_forever(edit self, half_cycle: Size) {
+  var cycle = Change {}, doubled = @change_in_two_steps(), left = half_cycle
+  while left > 0 {
+    if left % 2 == 1 { cycle = cycle.then(doubled) }
+    doubled = doubled.then(doubled)
+    left /= 2
+  }
+
+  // Solve for the sums that lose, in one cycle, just what its samples add.
+  Change { a, b, c, d } = cycle
+  (x, y, determinant) = (@next.value, @after_next.value, a * d - b * c)
+  @next.value = (b * y - d * x) / determinant
+  @after_next.value = (c * x - a * y) / determinant
+}
+
+// What some steps of silence do to the sums x and y: they add a x + b y, and c x + d y. Holding
+// only what's added keeps the digits of a slow section, which changes them very little.
+type Change { a: F64 = 0.0, b: F64 = 0.0, c: F64 = 0.0, d: F64 = 0.0 }
+
+fn Running.change_in_two_steps(self) -> Change {
+  (p, q) = (@next.of_self, @after_next.of_self)
+  (first, second) = (@next.of_output, @after_next.of_output)
+  b = p + q + first
+  Change {
+    a: (p - 1.0 + first) * (p + 1.0 + first) + second,
+    b,
+    c: b * second,
+    d: q * q - 1.0 + second,
+  }
+}
+
+fn Change.then(self, later: Change) -> Change {
+  Change {
+    a: @a + later.a + (later.a * @a + later.b * @c),
+    b: @b + later.b + (later.a * @b + later.b * @d),
+    c: @c + later.c + (later.c * @a + later.d * @c),
+    d: @d + later.d + (later.c * @b + later.d * @d),
+  }
+}

@@ -9,3 +9,17 @@ test "each step follows the section's equation, wherever its poles are" {
     expect link.step(x[n]).is_near(y[n], 1e-12)
   }
 }
+
+test "repeating a cycle forever gives what many repeats come to" {
+  (a1, a2) = (F64(each(-9..10)) / 5.0, F64(each(-4..5)) / 5.0 + 0.05)
+  section = Section([0.3, -0.2, 0.7], [1.0, a1, a2]) catch :beyond_precision { return }
+
+  for half_cycle in [1, 2, 3, 11] {
+    cycle = List.filled_by(2 * half_cycle, n => F64(n * n).cos())
+    var solved = Running(section), repeated = Running(section)
+    for x in cycle { _ = solved.step(x) }
+    solved.repeat_forever(half_cycle)
+    for n in 0..1000 * cycle.size { _ = repeated.step(cycle[n % cycle.size]) }
+    for x in cycle { expect solved.step(x).is_near(repeated.step(x), 1e-12) }
+  }
+}

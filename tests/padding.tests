@@ -1,5 +1,5 @@
 // A narrow band-pass takes long to swell up to a tone at its center. So that tone's loudness shows
-// how long the run-up was.
+// whether the run-up was long enough.
 import math { pi }
 import passband { Band, Filter, Requirements, design }
 
@@ -24,14 +24,6 @@ fn final_loudness(filter: Filter, cycles: Size) -> F64 {
   -filter.apply(recording)[recording.size - 2]
 }
 
-// Works out that amplitude from the padding. The first pass swells as 1 - exp(-time / constant),
-// and the second averages what follows the peak, with weights that fade at the same rate.
-fn predicted_loudness(filter: Filter, cycles: Size, padding: Size) -> F64 {
-  constant = -2.0 / filter.sections[0].a2.ln()
-  (before, after) = (F64(padding + 4 * cycles) / constant, F64(padding) / constant)
-  1.0 - (-after).exp() - (-before).exp() * (1.0 - (-2.0 * after).exp()) / 2.0
-}
-
 test "a filter that settles within a million samples is exact on a short recording" {
   set_time_limit(120s)
   filter = resonator(65_000.0)
@@ -39,10 +31,9 @@ test "a filter that settles within a million samples is exact on a short recordi
   expect final_loudness(filter, 2).is_near(1.0, 1e-5)
 }
 
-test "a slower one gets a million samples at each end, or the recording's length if that's more" {
+test "so is a slower one, on a short recording or a long one" {
   set_time_limit(120s)
   filter = resonator(1_000_000.0)
-  (cycles, padding) = each((2, 1_000_000), (275_000, 1_100_001))
   expect filter.sections.size == 1
-  expect final_loudness(filter, cycles).is_near(predicted_loudness(filter, cycles, padding), 1e-5)
+  expect final_loudness(filter, each(2, 275_000)).is_near(1.0, 1e-5)
 }
