@@ -120,3 +120,11 @@ test "clean designs and applies in one call, and passes on either kind of refusa
   expect passband.clean(overlapping, recording) fails passband.DesignError.overlap(_)
   expect passband.clean(wanted, [F64.nan()]) fails passband.RecordingError.not_finite(0)
 }
+
+// Many meters write 9.9e37 for a reading that's out of range.
+test "an overload in the first sample doesn't spoil the rest of the recording" {
+  filter = design(Requirements { ..everyday(:low_pass, :butterworth), timing: each(Timing.all) })
+  var recording = List.filled(10_000, 20.5)
+  recording[0] = 9.9e37
+  expect filter.apply(recording)[5000].is_near(20.5, 1e-9)
+}
