@@ -128,3 +128,19 @@ test "an overload in the first sample doesn't spoil the rest of the recording" {
   recording[0] = 9.9e37
   expect filter.apply(recording)[5000].is_near(20.5, 1e-9)
 }
+
+test "a sample of any size is forgotten once its ringing has died away, wherever it is" {
+  set_time_limit(120s)
+  wanted = Requirements { ..everyday(each(Shape.all), each(Family.all)), timing: each(Timing.all) }
+  filter = design(wanted)
+  recording = noise(1, 40_000)
+  expected = filter.apply(recording)
+  for index in [0, 1, 500, 39_998, 39_999] {
+    for size in [1e9, -1e20, 3.4e38] {
+      var spiked = copy recording
+      spiked[index] = size
+      cleaned = filter.apply(spiked)
+      expect largest_difference(cleaned[19_000..21_000], expected[19_000..21_000]) < 1e-12
+    }
+  }
+}
