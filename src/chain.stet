@@ -45,36 +45,26 @@ pub fn filtered(sections: [Section], timing: Timing, recording: [F64]) -> List<F
   }
 }
 
-// Filters as if the first sample had always been there. Starting from silence would make a sensor's
-// offset ring like a step, so that level goes around the chain, and only the changes go through.
 fn forward(sections: [Section], recording: [F64]) -> List<F64> {
   claim result.size == recording.size
 
-  level = recording.first() else return []
-  var samples = recording.map(sample => sample - level)
+  var samples = copy recording
   run(sections, edit samples)
-
-  settled = level * steady_gain(sections)
-  for edit sample in samples { sample += settled }
   samples
 }
 
-// The two passes only scale a straight line, so the recording's trend goes around the chain. What's
-// left is continued past both ends, to give each pass a run-up.
+// To give each pass a run-up, the recording is continued past its ends. It's turned half a circle
+// about each end sample, again and again, which keeps both its level and its slope there.
 fn forward_and_backward(sections: [Section], recording: [F64]) -> List<F64> {
   claim result.size == recording.size
 
   if recording.is_empty() { return [] }
 
-  var samples = if settling_time(sections).to_int(0, recording.size - 1) is some(padding) {
+  if settling_time(sections).to_int(0, recording.size - 1) is some(padding) {
     with_padding(sections, recording, padding)
   } else {
     as_cycle(sections, recording)
   }
-
-  gain = steady_gain(sections).powi(2)
-  for index, edit sample in samples { sample += gain * trend(recording, index) }
-  samples
 }
 
 fn with_padding(sections: [Section], recording: [F64], padding: Size) -> List<F64> {
@@ -82,7 +72,7 @@ fn with_padding(sections: [Section], recording: [F64], padding: Size) -> List<F6
   claim result.size == recording.size
 
   size = recording.size + 2 * padding
-  var samples = List.filled_by(size, index => deviation(recording, index - padding))
+  var samples = List.filled_by(size, index => continued(recording, index - padding))
   for _ in 0..2 {
     run(sections, edit samples)
     samples.reverse()
@@ -93,8 +83,22 @@ fn with_padding(sections: [Section], recording: [F64], padding: Size) -> List<F6
   samples
 }
 
-// A filter can take billions of samples to settle. But the continued recording repeats, so one
-// cycle of it can stand for an endless run-up. It's several times the work for each sample.
+// Returns a sample of the recording, or of the first turn past either end.
+fn continued(recording: [F64], index: Int) -> F64 {
+  require -recording.size < index < 2 * recording.size - 1
+
+  last = recording.size - 1
+  if index < 0 { return recording[0] + (recording[0] - recording[-index]) }
+  if index > last {
+    return recording[last] + (recording[last] - recording[2 * last - index])
+  }
+
+  recording[index]
+}
+
+// A filter can take billions of samples to settle. But the continued recording is a straight line,
+// which the two passes only scale, plus a part that repeats. One cycle of that part can stand for
+// an endless run-up, at several times the work for each sample.
 fn as_cycle(sections: [Section], recording: [F64]) -> List<F64> {
   require recording.size > 0
   claim result.size == recording.size
@@ -113,6 +117,9 @@ fn as_cycle(sections: [Section], recording: [F64]) -> List<F64> {
   }
 
   cycle.truncate(recording.size)
+
+  gain = steady_gain(sections).powi(2)
+  for index, edit sample in cycle { sample += gain * trend(recording, index) }
   cycle
 }
 
@@ -125,8 +132,7 @@ fn trend(recording: [F64], index: Int) -> F64 {
   recording[0] + (recording[last] - recording[0]) * (F64(index) / F64(last))
 }
 
-// Returns how far the recording is above its trend. Past its ends, it's turned half a circle about
-// each end sample, again and again, which keeps both its level and its slope there.
+// Returns how far the continued recording is above its trend.
 fn deviation(recording: [F64], index: Int) -> F64 {
   last = recording.size - 1
   if last <= 0 { return 0.0 }
@@ -141,17 +147,24 @@ fn steady_gain(sections: [Section]) -> F64 {
   gain
 }
 
-// Returns the number of samples in which the chain forgets how it was started. That's about 14 time
-// constants for a millionth, and two samples for each section's own delays.
+// Returns the number of samples in which the chain forgets how it was started. That's 37 time
+// constants for all of an F64's digits, and two samples for each section's own delays.
 fn settling_time(sections: [Section]) -> F64 {
   var slowest = 0.0
   for section in sections { slowest = max(slowest, section.time_constant()) }
-  14.0 * slowest + 2.0 * F64(sections.size)
+  37.0 * slowest + 2.0 * F64(sections.size)
 }
 
-// Filters the samples in place, starting from silence.
+// Filters the samples in place, as if the first had always been there. Starting from silence would
+// make a sensor's offset ring like a step.
 fn run(sections: [Section], edit samples: [F64]) {
-  var chain = sections.map(section => Running(section))
+  var level = samples.first() else return
+  var chain = List<Running>()
+  for section in sections {
+    chain.push(Running.settled_on(section, level))
+    level *= section.steady_gain()
+  }
+
   for index, edit sample in samples { sample = step(edit chain, index, sample) }
 }
 

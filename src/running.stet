@@ -28,6 +28,17 @@ pub fn Running.new(section: Section) -> Running {
   }
 }
 
+// It starts as if its input had always been `level`.
+pub fn Running.settled_on(section: Section, level: F64) -> Running {
+  var link = Running(section)
+  Sum { of_self, of_input, of_output, .. } = link.next
+  output = level * section.steady_gain()
+  next = output - section.b0 * level
+  link.next.value = next
+  link.after_next.value = (1.0 - of_self) * next - (of_input * level + of_output * output)
+  link
+}
+
 // Returns whichever of -1, 0 and 1 is nearest to each pole, with the slower pole's last.
 fn rounded_poles(section: Section) -> (F64, F64) {
   middle = -section.a1 / 2.0

@@ -7,10 +7,27 @@ fn zero_delay(shape: Shape, family: Family) -> Filter {
   design(Requirements { ..everyday(shape, family), timing: :zero_delay })
 }
 
-// The run-up leaves about a millionth of whatever is off the trend.
 fn expect_like_model(filter: Filter, recording: [F64], tolerance: F64) {
   expected = model.without_delay(filter.sections, recording)
   expect largest_difference(filter.apply(recording), expected) < tolerance
+}
+
+// A recording that outlasts its filter's ringing is padded, and a shorter one is solved as a cycle.
+// The model is too slow for a long one, so this continues a short one by turning it about its end,
+// which leaves the answer as it was.
+fn expect_like_model_when_long(filter: Filter, recording: [F64], turns: Size) {
+  var long = copy recording
+  for _ in 0..turns {
+    last = long.size - 1
+    for back in 1..recording.size { long.push(2.0 * long[last] - long[last - back]) }
+  }
+
+  cleaned = filter.apply(long)
+  size = recording.size
+  for start in [0, long.size - size] {
+    expected = model.without_delay(filter.sections, long[start..start + size])
+    expect largest_difference(cleaned[start..start + size], expected) < 1e-8
+  }
 }
 
 // An even order of Chebyshev filter scales a steady level by something other than 0 or 1.
@@ -25,18 +42,21 @@ test "the samples are the plain model's, at odd and even orders and any length" 
   for size in [0, 1, 2, 3, 4, 65] {
     var recording = noise(1, size)
     for n, edit x in recording { x += 1013.25 - 3.0 * F64(n) }
-    expect_like_model(filter, recording, 1e-5)
+    expect_like_model(filter, recording, 1e-9)
+    if size == 65 { expect_like_model_when_long(filter, recording, 100) }
   }
 }
 
 test "so are those of any recording" (shape: Shape, family: Family, readings: List<i8>) {
-  expect_like_model(zero_delay(shape, family), readings.map(reading => F64(reading) / 128.0), 1e-5)
+  expect_like_model(zero_delay(shape, family), readings.map(reading => F64(reading) / 128.0), 1e-9)
 }
 
 test "the run-up is long enough for the highest orders" {
+  set_time_limit(120s)
   filter = steepest(each(Shape.low_pass, :band_stop), each(Family.all), :zero_delay, 200.0, 350.0)
   expect filter.order >= 98
-  expect_like_model(filter, noise(1, 41), 1e-5)
+  expect_like_model(filter, noise(1, 41), 1e-9)
+  expect_like_model_when_long(filter, noise(1, 41), 10_000)
 }
 
 test "a sensor's offset and drift are removed if 0 Hz is rejected, and kept if it's kept" {
@@ -60,7 +80,7 @@ test "a tone is scaled as the response says, and isn't shifted, right up to its 
   for hz in [10.0, 30.0, 60.0, 80.0, 100.0, 150.0] {
     recording = tone(hz, 3001)
     gain = F64(10).pow(filter.gain_db(hz) / 20.0)
-    expect largest_difference(filter.apply(recording), recording.map(x => gain * x)) < 1e-5
+    expect largest_difference(filter.apply(recording), recording.map(x => gain * x)) < 1e-9
   }
 }
 
@@ -140,4 +160,15 @@ test "the samples are the plain model's, however slowly the filter settles" {
 test "so they are for any requirements" (seed: u64, size: u8) {
   wanted = Requirements { ..drawn_evenly(seed).requirements(), timing: :zero_delay }
   expect_like_model(design(wanted) catch _ { return }, noise(seed, size), 1e-5)
+}
+
+test "so they are at every length, up to one that's padded" {
+  set_time_limit(120s)
+  filter = design(Requirements {
+    ..everyday(:low_pass, :butterworth),
+    reduction_db: 6.0,
+    timing: :zero_delay,
+  })
+
+  for size in 0..200 { expect_like_model(filter, noise(1, size), 1e-12) }
 }
