@@ -80,3 +80,16 @@ test "each arrangement of up to five bands gets its shape, its gains and the low
     model.expect_gains(filter.sections, wanted)
   }
 }
+
+test "hum can be rejected without saying what happens above it" {
+  filter = design(Requirements {
+    sample_rate: 1000.0,
+    keep: [Band.below(45.0)],
+    reject: [Band.between(49.0, 51.0)],
+    ripple_db: 0.1,
+    reduction_db: 60.0,
+  })
+
+  expect filter.shape == :band_stop and filter.order == 6
+  model.expect_gains(filter.sections, filter.requirements)
+}
