@@ -1,5 +1,6 @@
 // Requirements with any number of bands, in any arrangement.
-import passband { Band, Family, Requirements, Shape, design }
+import passband { Band, Family, Filter, Requirements, Shape, design }
+import ./cases { drawn_evenly }
 import ./model
 
 type Role = kept | rejected | free
@@ -92,4 +93,24 @@ test "hum can be rejected without saying what happens above it" {
 
   expect filter.shape == :band_stop and filter.order == 6
   model.expect_gains(filter.sections, filter.requirements)
+}
+
+fn poles(filter: Filter) -> Int {
+  filter.sections.sum(section => if section.a2 == 0.0 and section.b2 == 0.0 { 1 } else { 2 })
+}
+
+// The filter for all three bands shows what's enough for any two of them.
+test "asking for less never costs more poles, or gets a refusal" (seed: u64) {
+  drawn = cases.Drawn { ..drawn_evenly(seed), shape: each(Shape.band_pass, :band_stop) }
+  enough = design(drawn.requirements()) catch _ { return }
+  for dropped in 0..2 {
+    var less = drawn.requirements()
+    edit outer = if drawn.shape is :band_pass { less.reject } else { less.keep }
+    _ = outer.remove(dropped)
+
+    filter = design(less)
+    expect poles(filter) <= poles(enough)
+    expect design(Requirements { ..less, max_order: enough.order }) succeeds
+    if not drawn.is_cramped() { model.expect_gains(filter.sections, less) }
+  }
 }
