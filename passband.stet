@@ -6,7 +6,7 @@ pub module
 must only panic explicitly
 
 import ./src/chain { filtered, is_all_finite, is_first_bad }
-import ./src/mapping { Mapping, alternates_too_often, has_shape }
+import ./src/mapping { Mapping, alternates_too_often, choices, has_shape }
 import ./src/order {
   balanced_losses, formula_order, is_enough, is_fair_refusal, is_lowest, lowest_order,
 }
@@ -51,6 +51,8 @@ pub type Filter {
   claim are_gains_of(@response.points, @sections, @requirements)
   claim has_band_ends(@response.points, @requirements)
   claim covers_its_points(@response, @requirements)
+  claim @response.ripple_db <= @requirements.ripple_db * 1.000001
+  claim @response.reduction_db >= @requirements.reduction_db * 0.999999
 
 // The filter's measured response is `filter.response`.
 pub data Cleaned { filter: Filter, samples: List<F64> }
@@ -79,7 +81,8 @@ pub fn clean(wanted: Requirements, recording: [F64]) -> Cleaned fails DesignErro
   Cleaned { filter, samples }
 }
 
-// Returns the filter of the lowest order that meets the requirements.
+// Returns the filter of the lowest order that meets the requirements. If several shapes fit, it's
+// the one with the fewest poles.
 pub fn design(wanted: Requirements) -> Filter fails DesignError {
   claim if succeeds { identical(result.requirements, wanted) }
   claim if succeeds { has_shape(wanted, result.shape) }
@@ -96,16 +99,28 @@ pub fn design(wanted: Requirements) -> Filter fails DesignError {
   }
 
   claim if succeeds {
-    result.order <= wanted.max_order
-      and is_lowest(result.order, formula_order(wanted, Mapping(wanted)))
+    result.order <= wanted.max_order and any edges in choices(wanted) {
+      edges.shape == result.shape and is_lowest(result.order, formula_order(wanted, edges))
+    }
   }
 
-  claim if is_valid(wanted) and Mapping(wanted) returns edges {
-    (fails :order_too_high(_)) == not is_enough(wanted.max_order, formula_order(wanted, edges))
+  // If any shape gives a filter, I get one, and it has no more poles than that.
+  claim if is_valid(wanted) {
+    every edges in choices(wanted) {
+      if build(wanted, edges) is some(other) { succeeds and result.poles() <= other.poles() }
+    }
+  }
+
+  claim if is_valid(wanted) and not alternates_too_often(wanted) {
+    (fails :order_too_high(_)) == every edges in choices(wanted) {
+      not is_enough(wanted.max_order, formula_order(wanted, edges))
+    }
   }
 
   claim if fails :order_too_high(refusal) {
-    is_fair_refusal(refusal, formula_order(wanted, Mapping(wanted)), wanted.max_order)
+    any edges in choices(wanted) {
+      is_fair_refusal(refusal, formula_order(wanted, edges), wanted.max_order)
+    }
   }
 
   claim if succeeds {
@@ -132,15 +147,45 @@ pub fn design(wanted: Requirements) -> Filter fails DesignError {
   }
 
   requirements.check(wanted)
-  edges = Mapping(wanted)
-  lowest = lowest_order(formula_order(wanted, edges), wanted.max_order)
+  fitting = choices(wanted)
+  easiest = fitting.min_by(edges => formula_order(wanted, edges)) else fail :too_many_transitions
+  prove every edges in fitting {
+    if is_enough(wanted.max_order, formula_order(wanted, edges)) {
+      is_enough(wanted.max_order, formula_order(wanted, easiest))
+    }
+  } by {
+    order.is_enough_for_less(
+      wanted.max_order,
+      formula_order(wanted, easiest),
+      formula_order(wanted, edges),
+    )
+  }
+
+  // This refuses the requirements if even the easiest shape is over the limit.
+  _ = lowest_order(formula_order(wanted, easiest), wanted.max_order)
+
+  filters = fitting.filter_map(edges => build(wanted, edges))
+  filters.min_by(filter => filter.poles()) else fail :beyond_precision
+}
+
+// Returns none if this shape needs too high an order, or if rounding spoils it.
+fn build(wanted: Requirements, edges: Mapping) -> Filter? {
+  claim if result is some(filter) {
+    identical(filter.requirements, wanted)
+      and filter.shape == edges.shape
+      and is_lowest(filter.order, formula_order(wanted, edges))
+  }
+
+  lowest = lowest_order(formula_order(wanted, edges), wanted.max_order) catch _ { return none }
   losses = balanced_losses(wanted, edges, lowest)
   stages = prototype.stages(wanted.family, lowest, losses, edges.selectivity)
-  sections = stage.to_sections(stages, edges)
+  sections = stage.to_sections(stages, edges) catch _ { return none }
   measured = response.measure(sections, wanted, edges, lowest)
-  if not measured.meets(wanted, sections) { fail :beyond_precision }
+  if not measured.meets(wanted, sections) { return none }
   Filter { requirements: wanted, shape: edges.shape, order: lowest, sections, response: measured }
 }
+
+fn Filter.poles(self) -> Int { @order * @shape.poles_per_order }
 
 // Returns what `apply` does to a tone. It's 0 for no change, negative for a loss, and minus
 // infinity where nothing gets through. A tone above half the sample rate counts as its alias.

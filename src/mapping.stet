@@ -1,11 +1,16 @@
-// Works out a filter's shape from where its bands lie, and restates any shape as one problem: an
-// analog low-pass "prototype" that keeps the frequencies up to 1, and rejects those from some
-// higher number on. That number is the selectivity, and the nearer it is to 1, the harder the job.
+// Works out which shapes fit a filter's bands, and restates any shape as one problem: an analog
+// low-pass "prototype" that keeps the frequencies up to 1, and rejects those from some higher
+// number on. That number is the selectivity, and the nearer it is to 1, the harder the job.
 
 import math { pi }
-import ./requirements { Band, DesignError, Requirements, is_valid }
+import ./requirements { Band, Requirements, is_valid }
 
-pub type Shape = low_pass | high_pass | band_pass | band_stop
+pub table Shape | poles_per_order: Int {
+  low_pass      | 1
+  high_pass     | 1
+  band_pass     | 2
+  band_stop     | 2
+}
 
 // `center` and `width` are warped frequencies. A low-pass or high-pass has its center at 0, so its
 // width is just the edge of its keep band.
@@ -16,35 +21,55 @@ fn warp(hz: F64, sample_rate: F64) -> F64 { (pi * (hz / sample_rate)).tan() }
 
 fn unwarp(warped: F64, sample_rate: F64) -> F64 { warped.atan() / pi * sample_rate }
 
-// The requirements must have passed their check.
-pub fn Mapping.new(wanted: Requirements) -> Mapping fails DesignError {
-  claim if fails { fails :too_many_transitions }
-  claim if is_valid(wanted) { fails == alternates_too_often(wanted) }
-  claim if is_valid(wanted) and succeeds { has_shape(wanted, result.shape) }
+// Returns a mapping for each shape that fits. Nothing is asked of a frequency that's in no band, so
+// a band filter can often do the job of a low-pass or a high-pass.
+pub fn choices(wanted: Requirements) -> List<Mapping> {
+  claim if is_valid(wanted) { result.is_empty() == alternates_too_often(wanted) }
+  claim if is_valid(wanted) {
+    every edges in result { has_shape(wanted, edges.shape) }
+  }
+
+  claim if is_valid(wanted) {
+    every shape: Shape {
+      if has_shape(wanted, shape) {
+        any edges in result { edges.shape == shape }
+      }
+    }
+  }
+
+  proof some_shape_fits(wanted)
+  Shape.all.filter_map(shape => Mapping.of(wanted, shape))
+}
+
+// Returns none if the shape doesn't fit. The requirements must have passed their check.
+pub fn Mapping.of(wanted: Requirements, shape: Shape) -> Mapping? {
+  claim if result is some(edges) { edges.shape == shape }
+  claim if is_valid(wanted) { (result is not none) == has_shape(wanted, shape) }
 
   rate = wanted.sample_rate
   keep = span(wanted.keep)
   reject = span(wanted.reject)
-  if keep.to < reject.from {
-    width = warp(keep.to, rate)
-    selectivity = warp(reject.from, rate) / width
-    return Mapping { shape: :low_pass, center: 0.0, width, selectivity }
+  match shape {
+    :low_pass => {
+      if not (keep.to < reject.from) { return none }
+      width = warp(keep.to, rate)
+      Mapping { shape, center: 0.0, width, selectivity: warp(reject.from, rate) / width }
+    }
+    :high_pass => {
+      if not (reject.to < keep.from) { return none }
+      width = warp(keep.from, rate)
+      Mapping { shape, center: 0.0, width, selectivity: width / warp(reject.to, rate) }
+    }
+    :band_pass => {
+      (center, inner, outer) = nested_widths(keep, try gap_around(keep, wanted.reject, rate), rate)
+      Mapping { shape, center, width: inner, selectivity: outer / inner }
+    }
+    :band_stop => {
+      (center, inner, outer) =
+        nested_widths(reject, try gap_around(reject, wanted.keep, rate), rate)
+      Mapping { shape, center, width: outer, selectivity: outer / inner }
+    }
   }
-
-  if reject.to < keep.from {
-    width = warp(keep.from, rate)
-    selectivity = width / warp(reject.to, rate)
-    return Mapping { shape: :high_pass, center: 0.0, width, selectivity }
-  }
-
-  if gap_around(keep, wanted.reject) is some(gap) {
-    (center, inner, outer) = nested_widths(keep, gap, rate)
-    return Mapping { shape: :band_pass, center, width: inner, selectivity: outer / inner }
-  }
-
-  gap = gap_around(reject, wanted.keep) else fail :too_many_transitions
-  (center, inner, outer) = nested_widths(reject, gap, rate)
-  Mapping { shape: :band_stop, center, width: outer, selectivity: outer / inner }
 }
 
 // Returns the one or two frequencies, in hertz, at which the filter does what the prototype does at
@@ -82,12 +107,15 @@ fn span(bands: [Band]) -> Band {
   whole
 }
 
-// Returns the room that `others` leave around `inner`, or none if one of them reaches into it.
-fn gap_around(inner: Band, others: [Band]) -> Band? {
+// Returns the room that `others` leave around `inner`, or none if there isn't some on each side.
+fn gap_around(inner: Band, others: [Band], sample_rate: F64) -> Band? {
   claim (result is not none)
-    == every band in others { band.to < inner.from or inner.to < band.from }
+    == (is_inside(inner, sample_rate)
+      and every band in others { band.to < inner.from or inner.to < band.from })
 
-  var gap = Band.above(0.0)
+  var gap = Band.below(sample_rate / 2.0)
+  if not (gap.from < inner.from and inner.to < gap.to) { return none }
+
   for band in others {
     if band.to < inner.from {
       gap.from = max(gap.from, band.to)
@@ -119,9 +147,17 @@ pub spec fn has_shape(wanted: Requirements, shape: Shape) -> Bool {
   match shape {
     :low_pass => is_below(wanted.keep, wanted.reject)
     :high_pass => is_below(wanted.reject, wanted.keep)
-    :band_pass => splits(wanted.keep, wanted.reject) and not splits(wanted.reject, wanted.keep)
-    :band_stop => splits(wanted.reject, wanted.keep) and not splits(wanted.keep, wanted.reject)
+    :band_pass => can_surround(wanted.keep, wanted.reject, wanted.sample_rate)
+    :band_stop => can_surround(wanted.reject, wanted.keep, wanted.sample_rate)
   }
+}
+
+spec fn can_surround(inner: [Band], others: [Band], sample_rate: F64) -> Bool {
+  not splits(others, inner) and every band in inner { is_inside(band, sample_rate) }
+}
+
+spec fn is_inside(band: Band, sample_rate: F64) -> Bool {
+  0.0 < band.from and band.to < sample_rate / 2.0
 }
 
 // Keep, reject, keep and reject, or the other way around.
@@ -144,4 +180,26 @@ spec fn splits(inner: [Band], outer: [Band]) -> Bool {
 
 spec fn are_ranges(bands: [Band]) -> Bool {
   every band in bands { 0.0 <= band.from < band.to }
+}
+
+proof fn some_shape_fits(wanted: Requirements) {
+  claim if is_valid(wanted) and not alternates_too_often(wanted) {
+    has_shape(wanted, :low_pass)
+      or has_shape(wanted, :high_pass)
+      or has_shape(wanted, :band_pass)
+      or has_shape(wanted, :band_stop)
+  }
+
+  if is_valid(wanted) {
+    (keep, reject) = (wanted.keep, wanted.reject)
+    prove every a in keep {
+      every b in reject { a.to < b.from or b.to < a.from }
+    }
+
+    prove if splits(keep, reject) and not splits(reject, keep) { has_shape(wanted, :band_pass) }
+    prove if splits(reject, keep) and not splits(keep, reject) { has_shape(wanted, :band_stop) }
+    prove if not splits(reject, keep) and not splits(keep, reject) {
+      is_below(keep, reject) or is_below(reject, keep)
+    }
+  }
 }

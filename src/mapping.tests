@@ -1,16 +1,23 @@
-fn mapping(keep: List<Band>, reject: List<Band>) -> Mapping {
-  Mapping(Requirements { sample_rate: 1200.0, keep, reject, ripple_db: 1.0, reduction_db: 40.0 })
+fn fitting(keep: List<Band>, reject: List<Band>) -> List<Mapping> {
+  choices(Requirements { sample_rate: 1200.0, keep, reject, ripple_db: 1.0, reduction_db: 40.0 })
+}
+
+fn mapping(keep: List<Band>, reject: List<Band>) -> Mapping { fitting(keep, reject)[0] }
+
+fn shapes(keep: List<Band>, reject: List<Band>) -> List<Shape> {
+  fitting(keep, reject).map(it => it.shape)
 }
 
 fn band(from: F64, to: F64) -> Band { Band { from, to } }
 
-test "the shape follows from where the bands lie" {
+test "the shapes that fit follow from where the bands lie" {
   (low, middle, high) = (Band.below(100.0), band(200.0, 300.0), Band.above(400.0))
-  expect mapping([low], [high]).shape == :low_pass
-  expect mapping([low], [middle]).shape == :low_pass
-  expect mapping([high], [middle, low]).shape == :high_pass
-  expect mapping([middle], [high, low]).shape == :band_pass
-  expect mapping([high, low], [middle]).shape == :band_stop
+  expect shapes([low], [high]) == [:low_pass]
+  expect shapes([low], [middle]) == [:low_pass, :band_stop]
+  expect shapes([middle], [band(1.0, 2.0)]) == [:high_pass, :band_pass, :band_stop]
+  expect shapes([high], [middle, low]) == [:high_pass]
+  expect shapes([middle], [high, low]) == [:band_pass]
+  expect shapes([high, low], [middle]) == [:band_stop]
 }
 
 // At 1200 samples a second, 200, 300 and 400 Hz warp to 1 / sqrt(3), 1 and sqrt(3).
@@ -37,8 +44,8 @@ test "unsorted, repeated and nested bands count by their nearest edges" {
 test "bands that alternate three times are refused" {
   odd: List<Band> = [Band.below(40.0), band(60.0, 90.0)]
   even: List<Band> = [band(49.0, 51.0), Band.above(120.0)]
-  expect mapping(odd, even) fails :too_many_transitions
-  expect mapping(even, odd) fails :too_many_transitions
+  expect fitting(odd, even).is_empty()
+  expect fitting(even, odd).is_empty()
 }
 
 test "the frequencies for a position are those that the shape's substitution takes there" {

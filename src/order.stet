@@ -22,15 +22,20 @@ fn loss(decibels: F64) -> F64 { (decibels / 10.0 * F64(10).ln()).expm1().sqrt() 
 
 // Returns the order, with its fraction, at which the loss grows just enough.
 pub fn formula_order(wanted: Requirements, mapping: Mapping) -> F64 {
+  claim not result.is_nan()
+
   // Edges that are a few floats apart can be equal, or even swapped, once they're warped.
   if mapping.selectivity <= 1.0 { return F64.infinity() }
 
   losses = wanted_losses(wanted)
   growth = losses.reject / losses.keep
-  match wanted.family {
+  order = match wanted.family {
     :butterworth => growth.ln() / mapping.selectivity.ln()
     :chebyshev_1 | :chebyshev_2 => growth.acosh() / mapping.selectivity.acosh()
   }
+
+  // Widths that both round to 0 have no ratio, and no order tells such edges apart.
+  if order.is_nan() { F64.infinity() } else { order }
 }
 
 // Returns the lowest whole order that reaches `needed`.
@@ -74,4 +79,8 @@ pub spec fn is_lowest(order: Order, needed: F64) -> Bool {
 pub spec fn is_fair_refusal(refusal: OrderTooHigh, needed: F64, max_order: Order) -> Bool {
   refusal.max_order == max_order
     and if refusal.needed is some(order) { order > max_order and F64(order) >= needed - 1e-9 }
+}
+
+pub proof fn is_enough_for_less(order: Order, less: F64, more: F64) {
+  claim if less <= more and is_enough(order, more) { is_enough(order, less) }
 }

@@ -6,7 +6,7 @@ fn edges(keep: List<Band>, reject: List<Band>, reduction_db: F64) -> Requirement
 }
 
 fn order_for(wanted: Requirements) -> Int {
-  lowest_order(formula_order(wanted, Mapping(wanted)), wanted.max_order)
+  lowest_order(formula_order(wanted, mapping.choices(wanted)[0]), wanted.max_order)
 }
 
 fn orders(wanted: Requirements) -> List<Int> {
@@ -64,7 +64,7 @@ test "edges that are one float apart are refused" {
 
 test "edges that warping has swapped need an unlimited order" {
   wanted = edges([Band.below(0.2)], [Band.above(0.3)], 60.0)
-  swapped = Mapping { ..Mapping(wanted), selectivity: F64(1).nextafter(0.0) }
+  swapped = Mapping { ..mapping.choices(wanted)[0], selectivity: F64(1).nextafter(0.0) }
   expect formula_order(Requirements { ..wanted, family: each(Family.all) }, swapped)
     == F64.infinity()
 }

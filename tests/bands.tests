@@ -42,6 +42,40 @@ fn merged(roles: [Role], wanted: Requirements) -> Requirements {
   }
 }
 
+// Restates two runs of bands as a band filter's three, with the run of this role in the middle.
+fn surrounded(roles: [Role], role: Role, wanted: Requirements) -> Requirements? {
+  (first, last) = (try roles.find(role), try roles.find_last_where(it => it == role))
+  if first == 0 or last == 4 { return none }
+
+  plain = merged(roles, wanted)
+  near = if role is :kept { plain.reject[0] } else { plain.keep[0] }
+  end = if near.from == 0.0 { 500.0 } else { 0.0 }
+  inner: List<Band> = [Band.between(slot(first).from, slot(last).to)]
+  outer: List<Band> = [near, Band.between(end, end)]
+  (keep, reject) = if role is :kept { (inner, outer) } else { (outer, inner) }
+  Requirements { ..wanted, keep, reject }
+}
+
+fn searched_order(wanted: Requirements) -> Int {
+  var order = 1
+  while not model.is_possible(wanted, order) { order += 1 }
+  order
+}
+
+// A band filter takes the place of a low-pass or a high-pass only if it has fewer poles.
+fn cheapest(roles: [Role], wanted: Requirements, plain: Shape) -> (Shape, Int) {
+  var best = (plain, searched_order(merged(roles, wanted)))
+  if plain is :band_pass | :band_stop { return best }
+
+  var fewest = best.1
+  for (role, shape) in [(Role.kept, Shape.band_pass), (Role.rejected, Shape.band_stop)] {
+    order = searched_order(surrounded(roles, role, wanted) else continue)
+    if 2 * order < fewest { (best, fewest) = ((shape, order), 2 * order) }
+  }
+
+  best
+}
+
 test "each arrangement of up to five bands gets its shape, its gains and the lowest order" {
   roles = [each(Role.all), each(Role.all), each(Role.all), each(Role.all), each(Role.all)]
   var pattern = roles.filter(role => role is not :free)
@@ -75,9 +109,7 @@ test "each arrangement of up to five bands gets its shape, its gains and the low
     }
 
     expect design(backward).sections == filter.sections
-    expect filter.shape == shape
-    expect model.is_possible(merged(roles, wanted), filter.order)
-    expect not model.is_possible(merged(roles, wanted), filter.order - 1)
+    expect (filter.shape, filter.order) == cheapest(roles, wanted, shape)
     model.expect_gains(filter.sections, wanted)
   }
 }
@@ -93,6 +125,29 @@ test "hum can be rejected without saying what happens above it" {
 
   expect filter.shape == :band_stop and filter.order == 6
   model.expect_gains(filter.sections, filter.requirements)
+}
+
+test "the order limit refuses only if no shape is within it, and names the lowest that would do" {
+  wanted = arranged([:kept, :rejected, :rejected, :free, :free], :butterworth)
+  plain = design(wanted)
+  banded = design(Requirements { ..wanted, max_order: plain.order - 1 })
+  expect (plain.shape, banded.shape) == (:low_pass, :band_stop)
+  expect poles(plain) < poles(banded)
+
+  refusal = passband.OrderTooHigh { needed: banded.order, max_order: 1 }
+  expect design(Requirements { ..wanted, max_order: 1 }) fails passband.DesignError.order_too_high(
+    refusal
+  )
+}
+
+test "a band that's too narrow for a band filter still gets a low-pass" {
+  wanted = Requirements {
+    ..cases.everyday(:low_pass, :butterworth),
+    keep: [Band.between(1e-3, F64(1e-3).nextafter(1.0))],
+    reject: [Band.above(2e-3)],
+  }
+
+  expect design(wanted).shape == :low_pass
 }
 
 fn poles(filter: Filter) -> Int {
