@@ -194,6 +194,11 @@ test "a tone above half the sample rate counts as its alias" {
   }
 }
 
+test "a huge multiple of the sample rate counts as 0 Hz" {
+  filter = design(everyday(:low_pass, :butterworth))
+  expect filter.gain_db(each(1e18, 1e19)).is_near(filter.gain_db(0.0), 1e-9)
+}
+
 test "any numbers at all get a filter that meets them, or a refusal" (
   shape: Shape,
   family: Family,
