@@ -146,7 +146,7 @@ fn climb(
 
 // Returns the gain of all the passes together.
 pub fn total_gain_db(sections: [Section], wanted: Requirements, hz: F64) -> F64 {
-  wanted.timing.passes * chain_gain_db(sections, hz / wanted.sample_rate)
+  wanted.timing.passes * chain_gain_db(sections, (hz % wanted.sample_rate) / wanted.sample_rate)
 }
 
 // The worst gain in a band is at one of its ends or at the peak of a ripple.
