@@ -44,6 +44,8 @@ demo/main.stet is a longer program, which compares the two timings and prints th
 
 From low frequencies to high, keep then reject makes a low-pass, and reject then keep a high-pass. Reject, keep, reject makes a band-pass, and keep, reject, keep a band-stop. So to remove only the hum, keep `[Band.below(45.0), Band.above(55.0)]` and reject `[Band.between(49.0, 51.0)]`.
 
+If your bands stop short of 0 Hz or of half the sample rate, a band-pass or a band-stop may do the same job with fewer poles, and then you get that. So state every band that you care about: `Band.above(49.0)` rejects everything from 49 Hz up, and `Band.between(49.0, 51.0)` may let 60 Hz through.
+
 ## Calls
 | Call | What it returns |
 |-|-|
@@ -61,7 +63,7 @@ Each prints as a message, such as "the keep band 0 to 40 Hz overlaps the reject 
 | `DesignError` | Why |
 |-|-|
 | `overlap` | A keep band and a reject band share a frequency, even just an end. It holds both bands. |
-| `order_too_high` | The order would be over `max_order`. It holds the order that's `needed`. |
+| `order_too_high` | The order of every shape that fits would be over `max_order`. It holds the lowest that's `needed`. |
 | `too_many_transitions` | The bands alternate more than twice. Apply several filters in turn. |
 | `beyond_precision` | Rounding would make the filter unstable, make it miss the requirements, or hide whether it meets them. That takes a tiny ripple, or an edge extremely near another, 0 Hz or half the sample rate. |
 | `bad_band`, `band_too_high` | A band must have some width, and lie between 0 Hz and half the sample rate. |
@@ -72,8 +74,8 @@ A `RecordingError` is `not_finite`, with the index of the first NaN or infinity,
 
 ## What to expect
 - **The ends are a guess,** for as long as the filter takes to settle. A forward run assumes that the first sample had always been there. Zero delay continues the recording by turning it about each end sample, so a low-pass leaves those two samples with their noise.
-- **Rounding adds a little noise,** which the response doesn't show. With edges at a tenth of the sample rate, it measured about 250 dB below the input, and at a hundred-thousandth, about 160 dB.
-- **Speed.** Ten million samples took about 0.2 s at order 9, and 1.7 s at order 94, for each pass.
+- **Rounding adds a little noise,** which the response doesn't show. At moderate orders, it measured about 300 dB below the input with edges at a thousandth of the sample rate, and 280 dB at a hundred-thousandth. It's more at the highest orders. A reduction beyond the noise isn't delivered in full.
+- **Speed.** Ten million samples took about 0.25 s at order 9, and 1.9 s at order 91, for each pass. Zero delay takes up to about six times as long if the filter is slow to settle for the recording's length.
 
 ## What's proved, checked and tested
 **Proved,** given what the standard library claims of itself:
@@ -81,9 +83,10 @@ A `RecordingError` is `not_finite`, with the index of the first NaN or infinity,
 - A recording gets `not_finite` exactly when it holds a NaN or an infinity, and the index is that of the first. It gets `overflow` only if filtering it gave such a sample, and an empty one is never refused. That ordinary recordings don't overflow is only tested.
 - `clean` returns and refuses just what `design` and then `apply` do, so everything here holds for it too.
 - No filter is returned if a keep band and a reject band share a frequency. If the sample rate and each band are valid, the refusal is `overlap`, and the two bands that it names do share one.
-- Requirements with mistakes are refused for the first, in the order that NOTES.md gives. Valid ones can only get `too_many_transitions`, `order_too_high` or `beyond_precision`. Nothing is proved about when they get the last.
-- The shape follows from where the bands lie, and valid requirements get `too_many_transitions` exactly when they alternate more than twice.
-- The order is the lowest whole number that reaches the design formula's value, less a billionth for rounding. Valid requirements that fit a shape get `order_too_high` exactly when that's over `max_order`. The refusal holds your own limit, and any order that it names is higher and would be enough. The formula itself, and the band edges that go into it, are only tested.
+- Requirements with mistakes are refused for the first, in the order that NOTES.md gives. Valid ones can only get `too_many_transitions`, `order_too_high` or `beyond_precision`. They get the last only if no shape gave a filter. When a shape does is only tested.
+- The shape fits where the bands lie, and valid requirements get `too_many_transitions` exactly when they alternate more than twice.
+- The order is the lowest whole number that reaches the design formula's value for that shape, less a billionth for rounding. Valid requirements that fit a shape get `order_too_high` exactly when that's over `max_order` for every shape that fits. The refusal holds your own limit, and any order that it names is higher and would be enough. The formula itself, and the band edges that go into it, are only tested.
+- Every shape that fits is tried, and none that gave a filter had fewer poles than the one that you get. The count of poles for each shape, and how a tie is settled, are only tested.
 - A filter holds the requirements that you gave, and has as many sections as its order and shape call for. Their coefficients are only tested.
 - The response is that of the filter's own sections. Each point's gain is what `gain_db` gives there, both ends of every band are among the points, and no point in a band is worse than the response's two figures. The arithmetic of `gain_db` is only tested.
 
@@ -93,9 +96,10 @@ A `RecordingError` is `not_finite`, with the index of the first NaN or infinity,
 - Every cleaned sample is finite.
 
 **Only tested:**
-- The orders match well-known values, every order up to 100 can be had, and a separate search finds that one less wouldn't do.
+- The orders match well-known values, every order up to 100 can be had, and a separate search finds that one less wouldn't do. Leaving out a band doesn't cost more poles.
 - The gain meets the requirements all across each band, also when it's worked out from the coefficients without the package's help. It follows the curve of the family that was asked for.
 - The measuring finds a peak that rounding has moved, and `beyond_precision` isn't given for ordinary requirements.
 - A forward run follows the sections' equations. Tones come out as loud as the response says, and the right way up.
-- Zero delay shifts nothing, in long and short recordings. Its samples match a plain model that has no passes and no padding, and it removes an offset and a drift if 0 Hz is rejected.
-- Rounding noise stays small at the highest orders.
+- Zero delay shifts nothing, in long and short recordings. Its samples match a plain model that has no passes and no padding, however slow the filter is, and it removes an offset and a drift if 0 Hz is rejected.
+- Rounding noise stays small at the highest orders, and with edges near 0 Hz or half the sample rate.
+- A wild sample is forgotten once its ringing has died away, even if it's the first or the last.
