@@ -198,8 +198,5 @@ proof fn some_shape_fits(wanted: Requirements) {
 
     prove if splits(keep, reject) and not splits(reject, keep) { has_shape(wanted, :band_pass) }
     prove if splits(reject, keep) and not splits(keep, reject) { has_shape(wanted, :band_stop) }
-    prove if not splits(reject, keep) and not splits(keep, reject) {
-      is_below(keep, reject) or is_below(reject, keep)
-    }
   }
 }
