@@ -1,24 +1,30 @@
 # Notes
 
 ## Open questions about the spec
-- **What is the order limit?** SPEC.md speaks of one and gives no number. It's the caller's `max_order`, which is 32 unless she sets it, and at most 100.
-- **Do the ripple and the reduction describe one pass, or the cleaned recording?** Running forward and backward doubles both in decibels. They describe the cleaned recording, so the timing is one of the requirements, and each of two passes is designed for half.
-- **What is the order of a band-pass or band-stop filter?** It's the number that the design formula gives, as in SciPy and MATLAB. Such a filter has twice that many poles.
-- **Which order is lowest, when several shapes fit?** It's the one with the fewest poles, among those within `max_order`. So a low-pass of order 8 is chosen over a band-stop of order 5, unless the limit rules it out. The alternative is to compare the orders themselves, which would often cost more sections.
-- **Must the ripple and the reduction hold at a recording's ends?** They hold only once the filter has settled. With README.md's example, hum that starts at its peak is untouched in the first sample, and is 60 dB down only after 160 samples, or 320 going forward. A shorter recording is all ends, and isn't refused. The alternatives are to refuse it, to report the settling time, or to mirror the ends, which cleans them better and bends a drift.
-- **Should a reduction that rounding noise would hide be refused?** Up to 300 dB is accepted, and judged by the coefficients. The samples' own noise can be above that, as README.md says. The alternative is a lower limit, which would also refuse filters that work.
-- **Which Chebyshev filter?** Both kinds are offered.
-- **May keep and reject bands alternate any number of times?** No. One Butterworth or Chebyshev filter changes between keeping and rejecting at most twice, so more is refused.
+None.
 
 ## Rules that must always hold
-1. The frequencies that I keep change by no more than my ripple, and those that I reject fall by at least my reduction.
+1. The frequencies that I keep change by no more than my ripple, and those that I reject fall by at least my reduction. A recording's unsettled ends are excepted.
 2. I get the lowest order that the design formula allows, and a refusal if that's over the limit.
 3. Every section that I'm given is stable.
 4. I get back exactly as many samples as I put in.
 5. If I ask to both keep and reject a frequency, I'm told which two bands overlap.
 6. With zero delay, nothing in my recording moves in time.
+7. In the settled part, it makes no difference beyond the allowance where I started or stopped recording.
+8. The settled part always lies inside my recording, and I still get back every sample.
 
 ## Other rules
+- The order limit is the caller's `max_order`, which is 32 unless she sets it, and at most 100.
+- The ripple and the reduction describe the cleaned recording. So with zero delay, each of the two passes is designed for half.
+- A band-pass or band-stop filter's order is the design formula's, and it has twice that many poles.
+- Between shapes, the fewest poles win, among those within `max_order`. So a low-pass of order 8 is chosen over a band-stop of order 5, unless the limit rules it out.
+- A reduction of up to 300 dB is accepted, and judged by the coefficients. README.md warns that the samples' own noise can be above that.
+- Both Chebyshev kinds are offered.
+- Bands that alternate between keeping and rejecting more than twice are refused, for now.
+- The settling count depends on the filter alone. Going forward, that many samples at the start are unsettled, and with zero delay, that many at each end.
+- The allowance is a tenth of the smaller of 10^(-reduction/20) and 1 - 10^(-ripple/20), for the figures that were asked for. It's multiplied by how far the samples stray from a level.
+- The settling count may be more than the least that would do, but shouldn't be over three times that.
+- A recording that's too short to settle isn't refused. Its settled part is empty, and starts and ends at 0.
 - A whole order usually does better than was asked. What's spare is shared between the ripple and the reduction, so the coefficients differ from those of tools that meet the ripple exactly.
 - If shapes tie for the fewest poles, a low-pass or high-pass comes first, and then a band-pass. A shape that rounding spoils is passed over.
 - Keep bands may overlap each other, and so may reject bands.
