@@ -1,6 +1,6 @@
 // Slow and plain answers to compare with. Nothing here calls the package's own arithmetic.
 import math { pi }
-import passband { Band, Family, Requirements, Section }
+import passband { Band, Family, Requirements, Section, Timing }
 
 // Returns evenly spaced frequencies in each band, with both of its ends.
 pub fn sweep(bands: [Band], sample_rate: F64, steps: Size) -> List<F64> {
@@ -157,4 +157,40 @@ pub fn expect_gains(sections: [Section], wanted: Requirements) {
   for hz in sweep(wanted.reject, wanted.sample_rate, 100) {
     expect scale * power_gain(sections, hz / wanted.sample_rate).log10() <= -wanted.reduction_db
   }
+}
+
+// The most that a settled sample may differ by, in a recording that stays within 1 of some level.
+pub fn allowance(wanted: Requirements) -> F64 {
+  left = F64(10).pow(-wanted.reduction_db / 20.0)
+  taken = 1.0 - F64(10).pow(-wanted.ripple_db / 20.0)
+  min(left, taken) / 10.0
+}
+
+// Returns how much each sample counts toward the cleaned one in the middle, `reach` to each side.
+pub fn weights(sections: [Section], timing: Timing, reach: Size) -> List<F64> {
+  knock = List.filled_by(2 * reach + 1, n => if n == reach { 1.0 } else { 0.0 })
+  once = from_silence(sections, knock).reversed()
+  if timing is :zero_delay { from_silence(sections, once) } else { once }
+}
+
+// Returns the recording of 1s and -1s whose middle sample is changed most by cleaning only those
+// from `first` to `last`. Each sample takes the sign of the weight that it loses by the cut.
+pub fn worst_recording(weights: [F64], timing: Timing, first: Int, last: Int) -> List<F64> {
+  var lost = copy weights
+  for n, weight in weights {
+    for (source, share) in guess(timing, first, last, n) { lost[source] -= share * weight }
+  }
+
+  lost.map(weight => F64(1).copysign(weight))
+}
+
+// Returns the samples of a stretch that stand in for sample n, with the share of each.
+fn guess(timing: Timing, first: Int, last: Int, n: Int) -> List<(Int, F64)> {
+  if timing is :forward or first == last { return [(n.clamp(first, last), 1.0)] }
+
+  // Two half turns, one about each end, move the stretch along by twice its rise.
+  period = 2 * (last - first)
+  (rises, at) = (2.0 * F64((n - first).floor_div(period)), first + (n - first).floor_mod(period))
+  if at <= last { return [(at, 1.0), (last, rises), (first, -rises)] }
+  [(2 * last - at, -1.0), (last, rises + 2.0), (first, -rises)]
 }
