@@ -23,7 +23,7 @@ None.
 - Bands that alternate between keeping and rejecting more than twice are refused, for now.
 - The settling count depends on the filter alone. Going forward, that many samples at the start are unsettled, and with zero delay, that many at each end.
 - The allowance is a tenth of the smaller of 10^(-reduction/20) and 1 - 10^(-ripple/20), for the figures that were asked for. It's multiplied by how far the samples stray from a level.
-- The settling count may be more than the least that would do, but shouldn't be over three times that.
+- The settling count may be more than the least that would do, but shouldn't be over three times that. Beyond 10^16 samples, rounding blurs the poles, and it can be anything up to the greatest Int.
 - A recording that's too short to settle isn't refused. Its settled part is empty, and starts and ends at 0.
 - A whole order usually does better than was asked. What's spare is shared between the ripple and the reduction, so the coefficients differ from those of tools that meet the ripple exactly.
 - If shapes tie for the fewest poles, a low-pass or high-pass comes first, and then a band-pass. A shape that rounding spoils is passed over.

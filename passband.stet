@@ -14,6 +14,7 @@ import ./src/prototype
 import ./src/requirements { has_conflict, has_sound_bands, is_conflict, is_first_mistake, is_valid }
 import ./src/response { are_gains_of, covers_its_points, has_band_ends, is_in }
 import ./src/section
+import ./src/settling
 import ./src/stage
 
 pub type Band = requirements.Band
@@ -38,6 +39,8 @@ pub type Filter {
   // The chain, in the order that samples go through it.
   pub readonly sections: List<Section>,
   pub readonly response: Response,
+  // How many samples are unsettled at a recording's start, and with zero delay, at its end too.
+  pub readonly settling_count: Int,
 }
   claim @order <= @requirements.max_order
 
@@ -53,6 +56,9 @@ pub type Filter {
   claim covers_its_points(@response, @requirements)
   claim @response.ripple_db <= @requirements.ripple_db * 1.000001
   claim @response.reduction_db >= @requirements.reduction_db * 0.999999
+
+  // The count depends on the filter alone.
+  claim @settling_count >= 1 and @settling_count == settling.count(@sections, @requirements)
 
 // The filter's measured response is `filter.response`.
 pub data Cleaned { filter: Filter, samples: List<F64> }
@@ -182,7 +188,14 @@ fn build(wanted: Requirements, edges: Mapping) -> Filter? {
   sections = stage.to_sections(stages, edges) catch _ { return none }
   measured = response.measure(sections, wanted, edges, lowest)
   if not measured.meets(wanted, sections) { return none }
-  Filter { requirements: wanted, shape: edges.shape, order: lowest, sections, response: measured }
+  Filter {
+    requirements: wanted,
+    shape: edges.shape,
+    order: lowest,
+    sections,
+    response: measured,
+    settling_count: settling.count(sections, wanted),
+  }
 }
 
 fn Filter.poles(self) -> Int { @order * @shape.poles_per_order }

@@ -1,4 +1,5 @@
-import passband { Band, Filter, Requirements, design }
+import passband { Band, Family, Filter, Requirements, Shape, Timing, design }
+import ./cases { drawn_evenly, everyday, steepest, with_edges }
 import ./model { allowance }
 
 fn sway() -> Requirements {
@@ -62,4 +63,94 @@ test "the model's worst recordings need just the counts that are known" {
   weights = model.weights(filter.sections, wanted.timing, 4 * least)
   expect worst_difference(filter, weights, least, 4 * least) <= allowance(wanted)
   expect worst_difference(filter, weights, least - 1, 4 * least) > allowance(wanted)
+}
+
+test "the count is from the least that would do to three times that" {
+  (wanted, _, least) = known_case()
+  count = design(wanted).settling_count
+  expect least <= count <= 3 * least
+}
+
+test "so it is for a filter that takes hundreds of millions of samples" {
+  filter = design(Requirements {
+    ..sway(),
+    sample_rate: 1e6,
+    keep: [Band.below(0.05)],
+    reject: [Band.above(0.2)],
+    timing: :forward,
+  })
+
+  expect filter.order == 7
+  expect 102_000_000 <= filter.settling_count <= 308_000_000
+}
+
+// The count is enough with one cut or two, and anything under a third of it is too few.
+fn expect_fair_count(filter: Filter) {
+  (wanted, count) = (filter.requirements, filter.settling_count)
+  reach = 2 * count
+  weights = model.weights(filter.sections, wanted.timing, reach)
+  for after in [count, reach] {
+    expect worst_difference(filter, weights, count, after) <= allowance(wanted)
+  }
+
+  expect worst_difference(filter, weights, (count - 1) / 3, reach) > allowance(wanted)
+}
+
+test "the known cases' counts are enough with a cut at both ends too" {
+  expect_fair_count(design(known_case().0))
+}
+
+// No figures allow more than 6 dB and 6.1 dB do.
+test "the count is fair for every shape, family and timing, whichever figure sets the allowance" {
+  set_time_limit(120s)
+  (ripple_db, reduction_db) = each((6.0, 6.1), (0.5, 50.0), (1e-5, 20.0), (3.0, 160.0))
+  expect_fair_count(design(Requirements {
+    ..everyday(each(Shape.all), each(Family.all)),
+    ripple_db,
+    reduction_db,
+    timing: each(Timing.all),
+    max_order: 100,
+  }))
+}
+
+test "so it is at the highest orders" {
+  set_time_limit(120s)
+  (shape, family) = each((Shape.band_stop, Family.butterworth), (:low_pass, :chebyshev_2))
+  filter = steepest(shape, family, each(Timing.all), 200.0, 350.0)
+  expect filter.order >= 98
+  expect_fair_count(filter)
+}
+
+test "so it is for a filter that hardly rings, with poles at or near 0" {
+  (shape, family) = (each(Shape.all), each(Family.all))
+  edges = match shape {
+    :low_pass | :high_pass => [0.0, 10.0, each(400.0, 490.0), 0.0]
+    :band_pass | :band_stop => [10.0, 240.0, 260.0, 490.0]
+  }
+
+  expect_fair_count(design(Requirements {
+    ..with_edges(shape, family, edges),
+    ripple_db: 3.0103,
+    reduction_db: 3.0104,
+    timing: each(Timing.all),
+  }))
+}
+
+test "so it is for any filter that's quick enough to run to its end" (seed: u64) {
+  set_time_limit(120s)
+  filter = design(drawn_evenly(seed).requirements()) catch _ { return }
+  if filter.settling_count <= 100_000 / filter.sections.size { expect_fair_count(filter) }
+}
+
+// Slowing every frequency stretches the ringing and leaves its shape, so a filter that's too slow
+// to run can be compared with one that isn't.
+test "a filter that's ten thousand times as slow has that many times the count" {
+  wanted = Requirements {
+    ..with_edges(each(Shape.all), each(Family.all), [3.0, 6.0, 10.0, 15.0]),
+    timing: each(Timing.all),
+  }
+
+  (quick, slow) = (design(wanted), design(Requirements { ..wanted, sample_rate: 1e7 }))
+  expect slow.order == quick.order
+  expect (F64(slow.settling_count) / F64(quick.settling_count)).is_near(1e4, 200.0)
 }
