@@ -30,6 +30,7 @@ pub type Shape = mapping.Shape
 pub type Section = section.Section
 pub type Response = response.Response
 pub type Point = response.Point
+pub type SettledPart = settling.SettledPart
 
 pub type Filter {
   pub readonly requirements: Requirements,
@@ -62,6 +63,14 @@ pub type Filter {
 
 // The filter's measured response is `filter.response`.
 pub data Cleaned { filter: Filter, samples: List<F64> }
+
+// Returns which of the samples have settled.
+pub fn Cleaned.settled_part(self) -> SettledPart {
+  claim result == @filter.settled_part(@samples.size)
+  claim result.start <= result.end <= @samples.size
+
+  @filter.settled_part(@samples.size)
+}
 
 // Designs a filter and applies it. For several recordings, call `design` once and then `apply`.
 pub fn clean(wanted: Requirements, recording: [F64]) -> Cleaned fails DesignError | RecordingError {
@@ -203,6 +212,31 @@ fn Filter.poles(self) -> Int { @order * @shape.poles_per_order }
 // Returns what `apply` does to a tone. It's 0 for no change, negative for a loss, and minus
 // infinity where nothing gets through. A tone above half the sample rate counts as its alias.
 pub fn Filter.gain_db(self, hz: F64) -> F64 { response.total_gain_db(@sections, @requirements, hz) }
+
+// Returns which samples will have settled, in a recording of `size` samples. To within the
+// allowance that README.md gives, they'd be the same if the recording had started earlier or
+// stopped later.
+pub fn Filter.settled_part(self, size: Size) -> SettledPart {
+  // It's always safe to slice.
+  claim 0 <= result.start <= result.end <= size
+
+  // It holds every sample that's far enough from the ends, and no other.
+  claim every index in 0..size {
+    (result.start <= index < result.end)
+      == (index >= @settling_count
+        and if @requirements.timing is :zero_delay { index <= size - 1 - @settling_count })
+  }
+
+  claim if result.is_empty() { result.start == 0 and result.end == 0 }
+
+  end = match @requirements.timing {
+    :forward => size
+    :zero_delay => size - @settling_count
+  }
+
+  if end <= @settling_count { return SettledPart { start: 0, end: 0 } }
+  SettledPart { start: @settling_count, end }
+}
 
 // Returns the cleaned recording. Each call starts afresh, so pass a whole recording, and not
 // pieces.

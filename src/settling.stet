@@ -10,6 +10,12 @@ import ./requirements { Requirements, Timing }
 import ./root { Root }
 import ./section { Section }
 
+// The settled samples are `samples[start..end]`, so `end` is one past the last of them.
+pub data SettledPart { start: Size, end: Size }
+
+// It's empty if the recording is too short for any sample to settle.
+pub fn SettledPart.is_empty(self) -> Bool { @end <= @start }
+
 // A pole's disc slows its term's fading by up to this share. A smaller one would make the terms
 // start higher where poles coincide.
 const disc_share = 1.0 / 32.0

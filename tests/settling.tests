@@ -1,6 +1,7 @@
-import passband { Band, Family, Filter, Requirements, Shape, Timing, design }
-import ./cases { drawn_evenly, everyday, steepest, with_edges }
-import ./model { allowance }
+import math { tau }
+import passband { Band, Family, Filter, Requirements, SettledPart, Shape, Timing, clean, design }
+import ./cases { drawn_evenly, everyday, noise, steepest, with_edges }
+import ./model { allowance, largest_difference }
 
 fn sway() -> Requirements {
   Requirements {
@@ -153,4 +154,82 @@ test "a filter that's ten thousand times as slow has that many times the count" 
   (quick, slow) = (design(wanted), design(Requirements { ..wanted, sample_rate: 1e7 }))
   expect slow.order == quick.order
   expect (F64(slow.settling_count) / F64(quick.settling_count)).is_near(1e4, 200.0)
+}
+
+fn hum(size: Size) -> List<F64> {
+  List.filled_by(size, n => (tau * 50.0 * F64(n) / 500.0).cos())
+}
+
+test "hum is gone from the settled part, which leaves out each end with zero delay" {
+  cleaned = clean(sway(), hum(2000))
+  (count, settled) = (cleaned.filter.settling_count, cleaned.settled_part())
+  expect settled == SettledPart { start: count, end: 2000 - count }
+  expect cleaned.samples[settled.start..settled.end].all(x => x.abs() <= 0.001)
+}
+
+test "a recording that's too short comes back whole, with an empty settled part" {
+  count = design(sway()).settling_count
+  for size in [0, 1, 100, 2 * count] {
+    cleaned = clean(sway(), hum(size))
+    settled = cleaned.settled_part()
+    expect cleaned.samples.size == size
+    expect settled.is_empty() and cleaned.samples[settled.start..settled.end].is_empty()
+  }
+
+  settled = clean(sway(), hum(2 * count + 1)).settled_part()
+  expect settled == SettledPart { start: count, end: count + 1 } and not settled.is_empty()
+}
+
+test "going forward, only the start is unsettled" {
+  filter = design(Requirements { ..sway(), timing: :forward })
+  count = filter.settling_count
+  expect filter.settled_part(2000) == SettledPart { start: count, end: 2000 }
+  expect filter.settled_part(count).is_empty()
+  expect filter.settled_part(count + 1) == SettledPart { start: count, end: count + 1 }
+}
+
+// Compares the settled part of a stretch with the same samples of the whole recording.
+fn settled_difference(filter: Filter, long: [F64], from: Size, size: Size) -> F64 {
+  SettledPart { start, end } = filter.settled_part(size)
+  expect start < end
+  stretch = filter.apply(long[from..from + size])
+  largest_difference(stretch[start..end], filter.apply(long)[from + start..from + end])
+}
+
+test "a stretch of a square wave settles to the whole wave's samples, whatever its level" {
+  wave = List.filled_by(60_000, n => if n / 1000 % 2 == 0 { 1014.0 } else { 1012.0 })
+  expect settled_difference(design(drift()), wave, 20_000, 20_000) <= 0.001
+}
+
+// Here the long recording's own ends are near too, and so both runs are guessing.
+test "it makes no difference where I started or stopped recording" (
+  shape: Shape,
+  family: Family,
+  timing: Timing,
+  seed: u64,
+  margins: [u8; 3],
+) {
+  filter = design(Requirements { ..everyday(shape, family), timing })
+  [before, spare, after] = margins
+  size = 2 * filter.settling_count + 1 + spare
+  long = noise(seed, before + size + after).map(x => 1013.0 + F64(1).copysign(x))
+  expect settled_difference(filter, long, before, size) <= allowance(filter.requirements)
+}
+
+test "a filter that outlasts any recording still cleans one, and none of it has settled" {
+  // The first pole is within rounding of the unit circle, and the second is just clear of it.
+  hz = each(1e-7, 5e-7)
+  filter = design(Requirements {
+    sample_rate: 1.0,
+    keep: [Band.below(hz)],
+    reject: [Band.above(2.0 * hz)],
+    ripple_db: 190.0,
+    reduction_db: 191.0,
+    timing: :forward,
+  })
+
+  expect filter.settling_count > 1 << 53
+  expect (filter.settling_count == Int.max_value()) == (hz == 1e-7)
+  expect filter.apply(hum(100)).size == 100 and filter.settled_part(100).is_empty()
+  expect filter.settled_part(1 << 53).is_empty()
 }
