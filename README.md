@@ -27,6 +27,11 @@ fn main() {
   Console.print("order {cleaned.filter.order}")  // order 5
   Console.print("{cleaned.filter.response.reduction_db.to_fixed(1)} dB")  // 71.1 dB
   Console.print("{cleaned.samples.size} samples")  // 2000 samples
+
+  // Near its ends, the filter had to guess what lay beyond the recording.
+  settled = cleaned.settled_part()
+  trusted = cleaned.samples[settled.start..settled.end]
+  Console.print("{trusted.size} settled, from index {settled.start}")  // 1318 settled, from index 341
 }
 ```
 demo/main.stet is a longer program, which compares the two timings and prints the sections.
@@ -50,12 +55,26 @@ If your bands stop short of 0 Hz or of half the sample rate, a band-pass or a ba
 | Call | What it returns |
 |-|-|
 | `clean(wanted, recording)` | The `filter`, and the cleaned `samples`. |
+| `cleaned.settled_part()` | The `start` and `end` of the settled samples. `end` is one past the last, as in a slice. |
 | `design(wanted)` | Just the filter. |
 | `filter.apply(recording)` | The cleaned samples. Each call starts afresh, so pass a whole recording. |
+| `filter.settled_part(size)` | The settled part of any recording of that many samples. |
+| `filter.settling_count` | How many samples are unsettled at the start, and with zero delay, at the end too. |
 | `filter.shape`, `filter.order` | What was chosen. A band-pass or band-stop has twice `order` poles. |
 | `filter.sections` | The chain, each with `b0`, `b1`, `b2`, `a1` and `a2` (`a0` is 1). For zero delay, this is one of the two passes. |
 | `filter.response` | The measured `ripple_db` and `reduction_db`, and `points` to plot, each with `hz` and `gain_db`. |
 | `filter.gain_db(hz)` | The gain at one frequency. It's minus infinity where nothing gets through. |
+
+## The settled part
+The ripple and the reduction can't hold at a recording's ends, where the first sample of a hum may come through untouched. A sample has *settled* when it hardly matters where you started or stopped recording.
+
+To be exact, take a long recording whose samples all lie within A of some level, and cut any stretch out of it. Clean both. Each settled sample of the stretch differs from the same sample of the long one by at most A times the *allowance*, rounding noise aside. The allowance is a tenth of the smaller of these:
+- the part of a tone that your reduction leaves, 10^(-`reduction_db`/20)
+- the part that your ripple may take away, 1 - 10^(-`ripple_db`/20)
+
+So 0.1 dB and 60 dB allow 0.0001. The count errs on the safe side. It measured about a fifth more than the least that would do, and up to about double for the loosest figures.
+
+A recording that's too short isn't refused, and you still get all of its samples. Its settled part `is_empty()`, and slicing by it gives no samples.
 
 ## Refusals
 Each prints as a message, such as "the keep band 0 to 40 Hz overlaps the reject band 35.5 Hz and up".
@@ -73,13 +92,14 @@ Each prints as a message, such as "the keep band 0 to 40 Hz overlaps the reject 
 A `RecordingError` is `not_finite`, with the index of the first NaN or infinity, or `overflow`, for samples near the largest F64.
 
 ## What to expect
-- **The ends are a guess,** for as long as the filter takes to settle. A forward run assumes that the first sample had always been there. Zero delay continues the recording by turning it about each end sample, so a low-pass leaves those two samples with their noise.
+- **The ends are a guess,** for `settling_count` samples. A forward run assumes that the first sample had always been there. Zero delay continues the recording by turning it about each end sample, so a low-pass leaves those two samples with their noise.
 - **Rounding adds a little noise,** which the response doesn't show. At moderate orders, it measured about 300 dB below the input with edges at a thousandth of the sample rate, and 280 dB at a hundred-thousandth. It's more at the highest orders. A reduction beyond the noise isn't delivered in full.
 - **Speed.** Ten million samples took about 0.25 s at order 9, and 1.9 s at order 91, for each pass. Zero delay takes up to about six times as long if the filter is slow to settle for the recording's length.
 
 ## What's proved, checked and tested
 **Proved,** given what the standard library claims of itself:
 - A cleaned recording has exactly as many samples as its input.
+- The settled part lies inside the recording, so it's always safe to slice. It holds just the samples that have at least `settling_count` others before them, and with zero delay, after them too. That count is at least 1, and depends on the filter alone. That it's enough to keep within the allowance is only tested.
 - A recording gets `not_finite` exactly when it holds a NaN or an infinity, and the index is that of the first. It gets `overflow` only if filtering it gave such a sample, and an empty one is never refused. That ordinary recordings don't overflow is only tested.
 - `clean` returns and refuses just what `design` and then `apply` do, so everything here holds for it too.
 - No filter is returned if a keep band and a reject band share a frequency. If the sample rate and each band are valid, the refusal is `overlap`, and the two bands that it names do share one.
@@ -103,3 +123,4 @@ A `RecordingError` is `not_finite`, with the index of the first NaN or infinity,
 - Zero delay shifts nothing, in long and short recordings. Its samples match a plain model that has no passes and no padding, however slow the filter is, and it removes an offset and a drift if 0 Hz is rejected.
 - Rounding noise stays small at the highest orders, and with edges near 0 Hz or half the sample rate.
 - A wild sample is forgotten once its ringing has died away, even if it's the first or the last.
+- Settled samples keep within the allowance, even in the recording that a plain model finds to be the worst, and under a third of the count wouldn't do. That's tried for every shape, family and timing, and at the highest orders. A filter that's too slow to run to its end is only compared with a quicker one, or with a known count.
