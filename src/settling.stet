@@ -5,7 +5,6 @@
 // There can be billions of them. So they aren't added up, but bounded by a fading term for each
 // pole.
 
-import arrays
 import ./requirements { Requirements, Timing }
 import ./root { Root }
 import ./section { Section }
@@ -67,7 +66,7 @@ fn tail_terms(sections: [Section], timing: Timing) -> List<Term> {
   factors = sections.map(section => Factor {
     scale: section.b0.abs(),
     zeros: root.zeros(section),
-    poles: arrays.map(root.poles(section), pole => Disc.around(pole)),
+    poles: root.poles(section).map(pole => Disc.around(pole)),
   })
 
   factors.flat_map(owner => owner.poles.map(disc => {
@@ -86,7 +85,7 @@ fn Disc.around(pole: Root) -> Disc {
 }
 
 // A section's transfer function, in factored form.
-type Factor { scale: F64, zeros: [Root; 2], poles: [Disc; 2] }
+type Factor { scale: F64, zeros: [Root; 2], poles: List<Disc> }
 
 // Bounds the section's gain on the part of the disc's edge that's outside every other disc.
 fn Factor.greatest_gain(self, disc: Disc, timing: Timing) -> F64 {
