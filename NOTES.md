@@ -4,30 +4,35 @@
 None.
 
 ## Rules that must always hold
-1. The frequencies that I keep change by no more than my ripple, and those that I reject fall by at least my reduction. A recording's unsettled ends are excepted.
-2. I get the lowest order that the design formula allows, and a refusal if that's over the limit.
+1. However many bands I give, the frequencies that I keep change by no more than my ripple, and those that I reject fall by at least my reduction. A recording's unsettled ends are excepted.
+2. If my bands alternate once or twice, I get the lowest order that the design formula allows, and a refusal if that's over the limit.
 3. Every section that I'm given is stable.
 4. I get back exactly as many samples as I put in.
 5. If I ask to both keep and reject a frequency, I'm told which two bands overlap.
 6. With zero delay, nothing in my recording moves in time.
 7. In the settled part, it makes no difference beyond the allowance where I started or stopped recording.
 8. The settled part always lies inside my recording, and I still get back every sample.
+9. When there are several blocks, their shares fit in my ripple, and no other choice within my limit that fits has fewer poles.
 
 ## Other rules
-- The order limit is the caller's `max_order`, which is 32 unless she sets it, and at most 100.
+- The order limit is the caller's `max_order`, which is 32 unless she sets it, and at most 100. It applies to each block, and not to their total.
 - The ripple and the reduction describe the cleaned recording. So with zero delay, each of the two passes is designed for half.
 - A band-pass or band-stop filter's order is the design formula's, and it has twice that many poles.
 - Between shapes, the fewest poles win, among those within `max_order`. So a low-pass of order 8 is chosen over a band-stop of order 5, unless the limit rules it out.
 - A reduction of up to 300 dB is accepted, and judged by the coefficients. README.md warns that the samples' own noise can be above that.
 - Both Chebyshev kinds are offered.
-- Bands that alternate between keeping and rejecting more than twice are refused, for now.
+- Bands that alternate more than twice get a block for each group of reject bands. Those that alternate once or twice get one block, even where two would have fewer poles.
+- A block's share allows its order the same billionth for rounding that a single filter's gets. So shares that fit the ripple exactly don't cost another pole.
+- Among the choices of blocks with the fewest poles, the one whose shares add up to least wins. The ripple that they leave is split evenly among the blocks.
+- If rounding spoils the chosen blocks, they're refused, and no other choice is tried.
+- When no choice of blocks is within the limit, the refusal gives the lowest limit that would do, even if that's over 100. It names the group that needs the greatest share at the caller's limit, and the lowest of them if several tie.
 - The settling count depends on the filter alone. Going forward, that many samples at the start are unsettled, and with zero delay, that many at each end.
 - The allowance is a tenth of the smaller of 10^(-reduction/20) and 1 - 10^(-ripple/20), for the figures that were asked for. It's multiplied by how far the samples stray from a level.
 - The settling count may be more than the least that would do, but shouldn't be over three times that. Beyond 10^16 samples, rounding blurs the poles, and it can be anything up to the greatest Int.
 - A recording that's too short to settle isn't refused. Its settled part is empty, and starts and ends at 0.
-- A whole order usually does better than was asked. What's spare is shared between the ripple and the reduction, so the coefficients differ from those of tools that meet the ripple exactly.
-- If shapes tie for the fewest poles, a low-pass or high-pass comes first, and then a band-pass. A shape that rounding spoils is passed over.
+- A whole order usually does better than was asked. What's spare in each block is shared between the ripple and the reduction, so the coefficients differ from those of tools that meet the ripple exactly.
+- If a single filter's shapes tie for the fewest poles, a low-pass or high-pass comes first, and then a band-pass. A shape that rounding spoils is passed over.
 - Keep bands may overlap each other, and so may reject bands.
-- If requirements have several mistakes, the first is reported: the sample rate, each keep band, each reject band, an overlap, an empty keep list, an empty reject list, the ripple, the reduction, the transitions, and then the order.
+- If requirements have several mistakes, the first is reported: the sample rate, each keep band, each reject band, an overlap, an empty keep list, an empty reject list, the ripple, the reduction, and then the order.
 - An empty recording gives an empty result.
 - A section whose sums have faded below the smallest normal F64 is set to 0, so a recording on a scale near 1e-300 loses accuracy.
