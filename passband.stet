@@ -5,6 +5,7 @@ pub module
 
 must only panic explicitly
 
+import ./src/block { whole_shape }
 import ./src/chain { filtered, is_all_finite, is_first_bad }
 import ./src/mapping { Mapping, alternates_too_often, choices, has_shape }
 import ./src/order {
@@ -26,7 +27,9 @@ pub type DesignError = requirements.DesignError
 pub type Overlap = requirements.Overlap
 pub type OrderTooHigh = requirements.OrderTooHigh
 pub type RecordingError = chain.RecordingError
-pub type Shape = mapping.Shape
+pub type Shape = block.Shape
+pub type Block = block.Block
+pub type BlockShape = mapping.BlockShape
 pub type Section = section.Section
 pub type Response = response.Response
 pub type Point = response.Point
@@ -35,8 +38,10 @@ pub type SettledPart = settling.SettledPart
 pub type Filter {
   pub readonly requirements: Requirements,
   pub readonly shape: Shape,
-  // A band-pass or a band-stop has twice this many poles.
+  // The highest of the blocks' orders.
   pub readonly order: Order,
+  // From low frequencies to high. A filter of a plain shape is its own one block.
+  pub readonly blocks: List<Block>,
   // The chain, in the order that samples go through it.
   pub readonly sections: List<Section>,
   pub readonly response: Response,
@@ -44,12 +49,11 @@ pub type Filter {
   pub readonly settling_count: Int,
 }
   claim @order <= @requirements.max_order
+  claim @shape == whole_shape(@blocks)
+  claim (every block in @blocks { block.order <= @order })
+    and any block in @blocks { block.order == @order }
 
-  // Each section holds two poles, except for one that's left over.
-  claim @sections.size == match @shape {
-    :low_pass | :high_pass => (@order + 1) / 2
-    :band_pass | :band_stop => @order
-  }
+  claim @sections.size == @blocks.sum(block => block.section_count())
 
   // The response was measured on these very sections, and at both ends of every band.
   claim are_gains_of(@response.points, @sections, @requirements)
@@ -100,7 +104,7 @@ pub fn clean(wanted: Requirements, recording: [F64]) -> Cleaned fails DesignErro
 // the one with the fewest poles.
 pub fn design(wanted: Requirements) -> Filter fails DesignError {
   claim if succeeds { identical(result.requirements, wanted) }
-  claim if succeeds { has_shape(wanted, result.shape) }
+  claim if succeeds { result.blocks is [only] and has_shape(wanted, only.shape) }
 
   claim if succeeds { not has_conflict(wanted) }
   claim if has_sound_bands(wanted) and has_conflict(wanted) { fails :overlap(_) }
@@ -115,7 +119,8 @@ pub fn design(wanted: Requirements) -> Filter fails DesignError {
 
   claim if succeeds {
     result.order <= wanted.max_order and any edges in choices(wanted) {
-      edges.shape == result.shape and is_lowest(result.order, formula_order(wanted, edges))
+      result.blocks[0].shape == edges.shape
+        and is_lowest(result.order, formula_order(wanted, edges))
     }
   }
 
@@ -187,7 +192,7 @@ pub fn design(wanted: Requirements) -> Filter fails DesignError {
 fn build(wanted: Requirements, edges: Mapping) -> Filter? {
   claim if result is some(filter) {
     identical(filter.requirements, wanted)
-      and filter.shape == edges.shape
+      and filter.blocks == [Block { shape: edges.shape, order: filter.order }]
       and is_lowest(filter.order, formula_order(wanted, edges))
   }
 
@@ -197,17 +202,21 @@ fn build(wanted: Requirements, edges: Mapping) -> Filter? {
   sections = stage.to_sections(stages, edges) catch _ { return none }
   measured = response.measure(sections, wanted, edges, lowest)
   if not measured.meets(wanted, sections) { return none }
+  blocks: List<Block> = [Block { shape: edges.shape, order: lowest }]
   Filter {
     requirements: wanted,
-    shape: edges.shape,
+    shape: whole_shape(blocks),
     order: lowest,
+    blocks,
     sections,
     response: measured,
     settling_count: settling.count(sections, wanted),
   }
 }
 
-fn Filter.poles(self) -> Int { @order * @shape.poles_per_order }
+// Returns the number of poles in all of the blocks. For zero delay, that's in one of the two
+// passes.
+pub fn Filter.poles(self) -> Int { @blocks.sum(block => block.poles()) }
 
 // Returns what `apply` does to a tone. It's 0 for no change, negative for a loss, and minus
 // infinity where nothing gets through. A tone above half the sample rate counts as its alias.

@@ -5,16 +5,16 @@
 import math { pi }
 import ./requirements { Band, Requirements, is_valid }
 
-pub table Shape | poles_per_order: Int {
-  low_pass      | 1
-  high_pass     | 1
-  band_pass     | 2
-  band_stop     | 2
+pub table BlockShape | poles_per_order: Int {
+  low_pass           | 1
+  high_pass          | 1
+  band_pass          | 2
+  band_stop          | 2
 }
 
 // `center` and `width` are warped frequencies. A low-pass or high-pass has its center at 0, so its
 // width is just the edge of its keep band.
-pub data Mapping { shape: Shape, center: F64, width: F64, selectivity: F64 }
+pub data Mapping { shape: BlockShape, center: F64, width: F64, selectivity: F64 }
 
 // Returns the analog frequency that the bilinear transform will move to `hz`.
 fn warp(hz: F64, sample_rate: F64) -> F64 { (pi * (hz / sample_rate)).tan() }
@@ -30,7 +30,7 @@ pub fn choices(wanted: Requirements) -> List<Mapping> {
   }
 
   claim if is_valid(wanted) {
-    every shape: Shape {
+    every shape: BlockShape {
       if has_shape(wanted, shape) {
         any edges in result { edges.shape == shape }
       }
@@ -38,11 +38,11 @@ pub fn choices(wanted: Requirements) -> List<Mapping> {
   }
 
   proof some_shape_fits(wanted)
-  Shape.all.filter_map(shape => Mapping.of(wanted, shape))
+  BlockShape.all.filter_map(shape => Mapping.of(wanted, shape))
 }
 
 // Returns none if the shape doesn't fit. The requirements must have passed their check.
-pub fn Mapping.of(wanted: Requirements, shape: Shape) -> Mapping? {
+pub fn Mapping.of(wanted: Requirements, shape: BlockShape) -> Mapping? {
   claim if result is some(edges) { edges.shape == shape }
   claim if is_valid(wanted) { (result is not none) == has_shape(wanted, shape) }
 
@@ -143,7 +143,7 @@ fn nested_widths(inner: Band, outer: Band, sample_rate: F64) -> (F64, F64, F64) 
 
 // The claims about shapes are written in terms of these definitions.
 
-pub spec fn has_shape(wanted: Requirements, shape: Shape) -> Bool {
+pub spec fn has_shape(wanted: Requirements, shape: BlockShape) -> Bool {
   match shape {
     :low_pass => is_below(wanted.keep, wanted.reject)
     :high_pass => is_below(wanted.reject, wanted.keep)

@@ -4,7 +4,7 @@ fn fitting(keep: List<Band>, reject: List<Band>) -> List<Mapping> {
 
 fn mapping(keep: List<Band>, reject: List<Band>) -> Mapping { fitting(keep, reject)[0] }
 
-fn shapes(keep: List<Band>, reject: List<Band>) -> List<Shape> {
+fn shapes(keep: List<Band>, reject: List<Band>) -> List<BlockShape> {
   fitting(keep, reject).map(it => it.shape)
 }
 
@@ -49,7 +49,7 @@ test "bands that alternate three times are refused" {
 }
 
 test "the frequencies for a position are those that the shape's substitution takes there" {
-  (shape, position) = (each(Shape.all), each(0.3, 1.0, 4.0))
+  (shape, position) = (each(BlockShape.all), each(0.3, 1.0, 4.0))
   is_band = shape is :band_pass | :band_stop
   center = if is_band { 0.4 } else { 0.0 }
   found = Mapping { shape, center, width: 0.25, selectivity: 2.0 }.frequencies(position, 1200.0)

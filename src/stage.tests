@@ -1,5 +1,5 @@
 import math { pi }
-import ./mapping { Shape }
+import ./mapping { BlockShape }
 import ./section { chain_gain_db }
 
 // Works out the gain straight from the transfer functions that Single and Pair document.
@@ -33,7 +33,7 @@ test "each shape's gain is the prototype's, at the substituted frequency" {
     Stage.pair(Pair { corner: 0.9, damping: 0.1, low: 0.8, high: 0.3 }),
   )
 
-  (shape, center, width) = (each(Shape.all), 0.4, each(0.01, 0.5, 30.0))
+  (shape, center, width) = (each(BlockShape.all), 0.4, each(0.01, 0.5, 30.0))
   sections = to_sections([stage], Mapping { shape, center, width, selectivity: 2.0 })
   for step in 1..50 {
     frequency = F64(step) / 100.0

@@ -1,10 +1,10 @@
 import math { pi }
-import passband { Band, Family, Filter, Requirements, Shape, Timing, design }
+import passband { Band, Family, Filter, Requirements, BlockShape, Timing, design }
 import ./cases { drawn_evenly, everyday, noise }
 import ./model { largest_difference, tone }
 
 test "the output is that of the difference equations, once they've settled on the first sample" (
-  shape: Shape,
+  shape: BlockShape,
   family: Family,
   readings: List<i16>,
 ) {
@@ -18,7 +18,7 @@ test "the output is that of the difference equations, once they've settled on th
 fn power(samples: [F64]) -> F64 { samples.sum(x => x * x) / F64(samples.size) }
 
 test "a tone comes out as loud as the response says" {
-  filter = design(everyday(each(Shape.all), each(Family.all)))
+  filter = design(everyday(each(BlockShape.all), each(Family.all)))
   for hz in [10.0, 30.0, 60.0, 80.0, 100.0, 150.0] {
     steady = filter.apply(tone(hz, 6000))[5000..]
     expect (2.0 * power(steady)).sqrt().is_near(F64(10).pow(filter.gain_db(hz) / 20.0), 1e-7)
@@ -27,7 +27,7 @@ test "a tone comes out as loud as the response says" {
 
 // A gain in decibels has no sign, so the response would look the same if the output were negated.
 test "a forward run doesn't turn the recording upside down" {
-  shape = each(Shape.all)
+  shape = each(BlockShape.all)
   wanted = everyday(shape, each(Family.all))
   filter = design(Requirements { ..wanted, reduction_db: each(1.0, 6.0, 20.0, 30.0, 40.0) })
 
@@ -56,8 +56,11 @@ test "a sensor's offset doesn't ring" {
 }
 
 test "a recording of any length keeps it" {
-  filter =
-    design(Requirements { ..everyday(each(Shape.all), :chebyshev_1), timing: each(Timing.all) })
+  filter = design(Requirements {
+    ..everyday(each(BlockShape.all), :chebyshev_1),
+    timing: each(Timing.all),
+  })
+
   for size in [0, 1, 2, 3, 63, 64, 65, 5000] { expect filter.apply(tone(70.0, size)).size == size }
 }
 
@@ -87,7 +90,7 @@ test "samples as large as 1e290 or as small as 1e-200 are cleaned like any other
 }
 
 test "so they are with zero delay" {
-  wanted = Requirements { ..everyday(each(Shape.all), each(Family.all)), timing: :zero_delay }
+  wanted = Requirements { ..everyday(each(BlockShape.all), each(Family.all)), timing: :zero_delay }
   expect_any_scale(design(wanted), noise(1, 300))
 }
 
@@ -131,7 +134,11 @@ test "an overload in the first sample doesn't spoil the rest of the recording" {
 
 test "a sample of any size is forgotten once its ringing has died away, wherever it is" {
   set_time_limit(120s)
-  wanted = Requirements { ..everyday(each(Shape.all), each(Family.all)), timing: each(Timing.all) }
+  wanted = Requirements {
+    ..everyday(each(BlockShape.all), each(Family.all)),
+    timing: each(Timing.all),
+  }
+
   filter = design(wanted)
   recording = noise(1, 40_000)
   expected = filter.apply(recording)

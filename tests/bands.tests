@@ -1,5 +1,5 @@
 // Requirements with any number of bands, in any arrangement.
-import passband { Band, Family, Filter, Requirements, Shape, design }
+import passband { Band, Family, Filter, Requirements, BlockShape, design }
 import ./cases { drawn_evenly }
 import ./model
 
@@ -63,12 +63,12 @@ fn searched_order(wanted: Requirements) -> Int {
 }
 
 // A band filter takes the place of a low-pass or a high-pass only if it has fewer poles.
-fn cheapest(roles: [Role], wanted: Requirements, plain: Shape) -> (Shape, Int) {
+fn cheapest(roles: [Role], wanted: Requirements, plain: BlockShape) -> (BlockShape, Int) {
   var best = (plain, searched_order(merged(roles, wanted)))
   if plain is :band_pass | :band_stop { return best }
 
   var fewest = best.1
-  for (role, shape) in [(Role.kept, Shape.band_pass), (Role.rejected, Shape.band_stop)] {
+  for (role, shape) in [(Role.kept, BlockShape.band_pass), (Role.rejected, BlockShape.band_stop)] {
     order = searched_order(surrounded(roles, role, wanted) else continue)
     if 2 * order < fewest { (best, fewest) = ((shape, order), 2 * order) }
   }
@@ -82,7 +82,7 @@ test "each arrangement of up to five bands gets its shape, its gains and the low
   pattern.dedup()
   for family in Family.all {
     wanted = arranged(roles, family)
-    shape: Shape = match pattern {
+    shape: BlockShape = match pattern {
       [] | [:rejected] => {
         expect design(wanted) fails :nothing_to_keep
         continue
@@ -109,7 +109,8 @@ test "each arrangement of up to five bands gets its shape, its gains and the low
     }
 
     expect design(backward).sections == filter.sections
-    expect (filter.shape, filter.order) == cheapest(roles, wanted, shape)
+    expect (filter.blocks[0].shape, filter.order) == cheapest(roles, wanted, shape)
+    expect filter.shape.name == filter.blocks[0].shape.name
     model.expect_gains(filter.sections, wanted)
   }
 }
@@ -156,7 +157,7 @@ fn poles(filter: Filter) -> Int {
 
 // The filter for all three bands shows what's enough for any two of them.
 test "asking for less never costs more poles, or gets a refusal" (seed: u64) {
-  drawn = cases.Drawn { ..drawn_evenly(seed), shape: each(Shape.band_pass, :band_stop) }
+  drawn = cases.Drawn { ..drawn_evenly(seed), shape: each(BlockShape.band_pass, :band_stop) }
   enough = design(drawn.requirements()) catch _ { return }
   for dropped in 0..2 {
     var less = drawn.requirements()

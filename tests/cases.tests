@@ -1,9 +1,9 @@
 // Requirements for the tests to try.
-import passband { Band, Family, Filter, Requirements, Shape, Timing, design }
+import passband { Band, Family, Filter, Requirements, BlockShape, Timing, design }
 import random
 
 // The four edges must rise. A low-pass or a high-pass uses only the middle two.
-pub fn with_edges(shape: Shape, family: Family, edges: [F64; 4]) -> Requirements {
+pub fn with_edges(shape: BlockShape, family: Family, edges: [F64; 4]) -> Requirements {
   below: List<Band> = [Band.below(edges[1])]
   above: List<Band> = [Band.above(edges[2])]
   inner: List<Band> = [Band.between(edges[1], edges[2])]
@@ -18,12 +18,12 @@ pub fn with_edges(shape: Shape, family: Family, edges: [F64; 4]) -> Requirements
   Requirements { sample_rate: 1000.0, keep, reject, ripple_db: 0.5, reduction_db: 50.0, family }
 }
 
-pub fn everyday(shape: Shape, family: Family) -> Requirements {
+pub fn everyday(shape: BlockShape, family: Family) -> Requirements {
   with_edges(shape, family, [30.0, 60.0, 100.0, 150.0])
 }
 
 // Widens the gaps between the bands until the highest order is enough.
-pub fn steepest(shape: Shape, family: Family, timing: Timing, low: F64, high: F64) -> Filter {
+pub fn steepest(shape: BlockShape, family: Family, timing: Timing, low: F64, high: F64) -> Filter {
   var ratio = 1.001
   loop {
     ratio = ratio.pow(1.02)
@@ -55,7 +55,7 @@ type Decade = Int where 0 <= it <= 3
 
 // The gaps divide the frequencies into five parts, each of 1 to a million units.
 pub data Drawn {
-  shape: Shape,
+  shape: BlockShape,
   family: Family,
   timing: Timing = :forward,
   gaps: [(Gap, Decade); 5],
@@ -68,7 +68,7 @@ pub fn drawn_evenly(seed: u64) -> Drawn {
   var rng = random.new(seed), gaps: [(Gap, Decade); 5] = [(1, 0); 5]
   for edit gap in gaps { gap = (rng.between(1, 1000), rng.below(4)) }
   Drawn {
-    shape: Shape.all[rng.below(4)],
+    shape: BlockShape.all[rng.below(4)],
     family: Family.all[rng.below(3)],
     timing: Timing.all[rng.below(2)],
     gaps,

@@ -1,5 +1,5 @@
 import math { pi }
-import passband { Band, Family, Filter, Requirements, Shape, Timing, design }
+import passband { Band, Family, Filter, Requirements, BlockShape, Timing, design }
 import ./cases { Drawn, drawn_evenly, everyday, with_edges }
 import ./model
 
@@ -27,21 +27,23 @@ fn expect_sound(filter: Filter) {
   poles =
     filter.sections.sum(section => if section.a2 == 0.0 and section.b2 == 0.0 { 1 } else { 2 })
   expect poles == filter.order * if filter.shape is :band_pass | :band_stop { 2 } else { 1 }
+  expect filter.poles() == poles
 }
 
 test "every shape and family meets its requirements, at odd and even orders" {
-  shape = each(Shape.all)
+  shape = each(BlockShape.all)
   wanted = Requirements { ..everyday(shape, each(Family.all)), timing: each(Timing.all) }
   asked = Requirements { ..wanted, reduction_db: each(1.0, 6.0, 20.0, 30.0, 40.0, 50.0) }
   filter = design(asked)
-  expect filter.shape == shape
+  expect filter.shape.name == shape.name
+  expect filter.blocks == [passband.Block { shape, order: filter.order }]
   expect_sound(filter)
   model.expect_gains(filter.sections, asked)
 }
 
 // The two Chebyshev families need the same order, so either would meet the other's requirements.
 test "the gain follows the curve of the family that was asked for" {
-  (shape, family) = (each(Shape.low_pass, :high_pass), each(Family.all))
+  (shape, family) = (each(BlockShape.low_pass, :high_pass), each(Family.all))
   filter = design(Requirements { ..everyday(shape, family), reduction_db: each(20.0, 30.0) })
   (keep_edge, reject_edge) = if shape is :low_pass { (0.06, 0.1) } else { (0.1, 0.06) }
 
@@ -143,7 +145,7 @@ test "a ripple that's too fine to measure is refused" {
 }
 
 test "edges at a millionth of the sample rate are within reach, and at a trillionth are refused" {
-  wanted = with_edges(each(Shape.all), each(Family.all), [0.5, 1.0, 2.0, 4.0])
+  wanted = with_edges(each(BlockShape.all), each(Family.all), [0.5, 1.0, 2.0, 4.0])
   expect_sound(design(Requirements { ..wanted, sample_rate: 1e6 }))
   expect design(Requirements { ..wanted, sample_rate: 1e12 }) fails :beyond_precision
 }
@@ -178,7 +180,7 @@ test "the measured ripple and reduction are the worst that a fine sweep finds" {
 }
 
 test "the response's points rise from 0 to half the sample rate, and follow a narrow slope" {
-  filter = design(with_edges(each(Shape.all), each(Family.all), [0.1, 0.2, 0.3, 0.4]))
+  filter = design(with_edges(each(BlockShape.all), each(Family.all), [0.1, 0.2, 0.3, 0.4]))
   points = filter.response.points
   expect points.first()?.hz == 0.0 and points.last()?.hz == 500.0
   for i in 1..points.size { expect points[i - 1].hz < points[i].hz }
@@ -188,7 +190,7 @@ test "the response's points rise from 0 to half the sample rate, and follow a na
 }
 
 test "a tone above half the sample rate counts as its alias" {
-  filter = design(everyday(each(Shape.all), :chebyshev_2))
+  filter = design(everyday(each(BlockShape.all), :chebyshev_2))
   for alias in [920.0, 1080.0, 3080.0] {
     expect filter.gain_db(alias).is_near(filter.gain_db(80.0), 1e-9)
   }
@@ -200,7 +202,7 @@ test "a huge multiple of the sample rate counts as 0 Hz" {
 }
 
 test "any numbers at all get a filter that meets them, or a refusal" (
-  shape: Shape,
+  shape: BlockShape,
   family: Family,
   numbers: [F64; 4],
   rate: F64,

@@ -1,5 +1,5 @@
 // Requirements at the edge of what an F64 can do, which once got a filter that broke a rule.
-import passband { Band, Family, Requirements, Response, Shape, design }
+import passband { Band, Family, Requirements, Response, BlockShape, design }
 import ./cases { with_edges }
 import ./model
 
@@ -47,7 +47,9 @@ test "a resonance that's too sharp to measure is refused" {
 
 test "a band that's a billionth of the sample rate wide is still within reach" {
   edges = [250.0, 250.000001, 250.000002, 250.000003]
-  expect design(with_edges(each(Shape.band_pass, :band_stop), each(Family.all), edges)) succeeds
+  expect design(
+    with_edges(each(BlockShape.band_pass, :band_stop), each(Family.all), edges)
+  ) succeeds
 }
 
 test "with little to spare, the response holds the worst gains that a fine sweep finds" {

@@ -1,5 +1,5 @@
 import math { tau }
-import passband { Band, Family, Requirements, Shape, design }
+import passband { Band, Family, Requirements, BlockShape, design }
 import random
 import ./cases { steepest, with_edges }
 import ./model { largest_difference }
@@ -7,7 +7,7 @@ import ./model { largest_difference }
 // In exact arithmetic, tripling the input would triple the output, so any difference is rounding.
 test "rounding adds less than a billionth, even at the highest orders" {
   (low, high) = each((100.0, 200.0), (1.0, 300.0))
-  filter = steepest(each(Shape.all), each(Family.all), :forward, low, high)
+  filter = steepest(each(BlockShape.all), each(Family.all), :forward, low, high)
   expect filter.order >= 98
 
   var rng = random.new(1), noise = List<F64>()
@@ -35,7 +35,7 @@ test "hum in a fast recording falls by the whole reduction, and isn't replaced b
 // them, where the sections resonate.
 test "rounding adds less than a trillionth, however near the edges are to 0 Hz or the top" {
   set_time_limit(120s)
-  (shape, family, decade) = (each(Shape.all), each(Family.all), each(0..5))
+  (shape, family, decade) = (each(BlockShape.all), each(Family.all), each(0..5))
   hz = [0.6, 1.0, 1.7, 3.0].map(it => it * 10.0 / F64(10).powi(decade))
   at = if each(false, true) { hz.reversed().map(it => 500.0 - it) } else { hz }
   filter = design(with_edges(shape, family, [at[0], at[1], at[2], at[3]]))

@@ -1,5 +1,7 @@
 import math { tau }
-import passband { Band, Family, Filter, Requirements, SettledPart, Shape, Timing, clean, design }
+import passband {
+  Band, Family, Filter, Requirements, SettledPart, BlockShape, Timing, clean, design,
+}
 import ./cases { drawn_evenly, everyday, noise, steepest, with_edges }
 import ./model { allowance, largest_difference }
 
@@ -106,7 +108,7 @@ test "the count is fair for every shape, family and timing, whichever figure set
   set_time_limit(120s)
   (ripple_db, reduction_db) = each((6.0, 6.1), (0.5, 50.0), (1e-5, 20.0), (3.0, 160.0))
   expect_fair_count(design(Requirements {
-    ..everyday(each(Shape.all), each(Family.all)),
+    ..everyday(each(BlockShape.all), each(Family.all)),
     ripple_db,
     reduction_db,
     timing: each(Timing.all),
@@ -116,14 +118,14 @@ test "the count is fair for every shape, family and timing, whichever figure set
 
 test "so it is at the highest orders" {
   set_time_limit(120s)
-  (shape, family) = each((Shape.band_stop, Family.butterworth), (:low_pass, :chebyshev_2))
+  (shape, family) = each((BlockShape.band_stop, Family.butterworth), (:low_pass, :chebyshev_2))
   filter = steepest(shape, family, each(Timing.all), 200.0, 350.0)
   expect filter.order >= 98
   expect_fair_count(filter)
 }
 
 test "so it is for a filter that hardly rings, with poles at or near 0" {
-  (shape, family) = (each(Shape.all), each(Family.all))
+  (shape, family) = (each(BlockShape.all), each(Family.all))
   edges = match shape {
     :low_pass | :high_pass => [0.0, 10.0, each(400.0, 490.0), 0.0]
     :band_pass | :band_stop => [10.0, 240.0, 260.0, 490.0]
@@ -147,7 +149,7 @@ test "so it is for any filter that's quick enough to run to its end" (seed: u64)
 // to run can be compared with one that isn't.
 test "a filter that's ten thousand times as slow has that many times the count" {
   wanted = Requirements {
-    ..with_edges(each(Shape.all), each(Family.all), [3.0, 6.0, 10.0, 15.0]),
+    ..with_edges(each(BlockShape.all), each(Family.all), [3.0, 6.0, 10.0, 15.0]),
     timing: each(Timing.all),
   }
 
@@ -203,7 +205,7 @@ test "a stretch of a square wave settles to the whole wave's samples, whatever i
 
 // Here the long recording's own ends are near too, and so both runs are guessing.
 test "it makes no difference where I started or stopped recording" (
-  shape: Shape,
+  shape: BlockShape,
   family: Family,
   timing: Timing,
   seed: u64,

@@ -1,9 +1,9 @@
 import math { tau }
-import passband { Band, Family, Filter, Requirements, Shape, design }
+import passband { Band, Family, Filter, Requirements, BlockShape, design }
 import ./cases { drawn_evenly, everyday, noise, steepest, with_edges }
 import ./model { largest_difference, tone }
 
-fn zero_delay(shape: Shape, family: Family) -> Filter {
+fn zero_delay(shape: BlockShape, family: Family) -> Filter {
   design(Requirements { ..everyday(shape, family), timing: :zero_delay })
 }
 
@@ -33,7 +33,7 @@ fn expect_like_model_when_long(filter: Filter, recording: [F64], turns: Size) {
 // An even order of Chebyshev filter scales a steady level by something other than 0 or 1.
 test "the samples are the plain model's, at odd and even orders and any length" {
   wanted = Requirements {
-    ..everyday(each(Shape.all), each(Family.all)),
+    ..everyday(each(BlockShape.all), each(Family.all)),
     reduction_db: each(1.0, 10.0, 30.0, 50.0),
     timing: :zero_delay,
   }
@@ -47,13 +47,14 @@ test "the samples are the plain model's, at odd and even orders and any length" 
   }
 }
 
-test "so are those of any recording" (shape: Shape, family: Family, readings: List<i8>) {
+test "so are those of any recording" (shape: BlockShape, family: Family, readings: List<i8>) {
   expect_like_model(zero_delay(shape, family), readings.map(reading => F64(reading) / 128.0), 1e-9)
 }
 
 test "the run-up is long enough for the highest orders" {
   set_time_limit(120s)
-  filter = steepest(each(Shape.low_pass, :band_stop), each(Family.all), :zero_delay, 200.0, 350.0)
+  filter =
+    steepest(each(BlockShape.low_pass, :band_stop), each(Family.all), :zero_delay, 200.0, 350.0)
   expect filter.order >= 98
   expect_like_model(filter, noise(1, 41), 1e-9)
   expect_like_model_when_long(filter, noise(1, 41), 10_000)
@@ -62,12 +63,12 @@ test "the run-up is long enough for the highest orders" {
 test "a sensor's offset and drift are removed if 0 Hz is rejected, and kept if it's kept" {
   drift = List.filled_by(500, n => 1013.25 + F64(n) / 10.0)
   family = each(Family.all)
-  for shape in [Shape.high_pass, :band_pass] {
+  for shape in [BlockShape.high_pass, :band_pass] {
     // 50 dB is a factor of 316.
     for n, x in zero_delay(shape, family).apply(drift) { expect x.abs() < drift[n] / 316.0 }
   }
 
-  for shape in [Shape.low_pass, :band_stop] {
+  for shape in [BlockShape.low_pass, :band_stop] {
     for n, x in zero_delay(shape, family).apply(drift) {
       expect (20.0 * (x / drift[n]).log10()).abs() <= 0.5
     }
@@ -76,7 +77,7 @@ test "a sensor's offset and drift are removed if 0 Hz is rejected, and kept if i
 
 // Each tone starts and ends at a zero crossing, so the padding continues it exactly.
 test "a tone is scaled as the response says, and isn't shifted, right up to its ends" {
-  filter = zero_delay(each(Shape.all), each(Family.all))
+  filter = zero_delay(each(BlockShape.all), each(Family.all))
   for hz in [10.0, 30.0, 60.0, 80.0, 100.0, 150.0] {
     recording = tone(hz, 3001)
     gain = F64(10).pow(filter.gain_db(hz) / 20.0)
@@ -87,7 +88,7 @@ test "a tone is scaled as the response says, and isn't shifted, right up to its 
 test "a knock spreads evenly to both sides of where it was" {
   var recording = List.filled(4001, 0.0)
   recording[2000] = 1.0
-  cleaned = zero_delay(each(Shape.all), each(Family.all)).apply(recording)
+  cleaned = zero_delay(each(BlockShape.all), each(Family.all)).apply(recording)
   expect cleaned.find_max_by(x => x) == 2000
   expect largest_difference(cleaned, cleaned.reversed()) < 1e-12
 }
@@ -116,7 +117,7 @@ test "two passes share the work, so the order is lower" {
 }
 
 test "time has no direction, however short the recording" (
-  shape: Shape,
+  shape: BlockShape,
   family: Family,
   readings: List<i8>,
 ) {
@@ -150,7 +151,7 @@ test "a narrow notch takes the hum out of ten seconds of sound" {
 // The band's edge is on one of the waves that make up the recording, which takes the filter up to
 // billions of samples to tell from its neighbors.
 test "the samples are the plain model's, however slowly the filter settles" {
-  (shape, family) = (each(Shape.band_pass, :band_stop), each(Family.all))
+  (shape, family) = (each(BlockShape.band_pass, :band_stop), each(Family.all))
   (hz, width) = (each(50.0, 250.0, 400.0), F64(10).powi(-each(0..7)))
   edges = [hz - width, hz, hz + width, hz + 2.0 * width]
   filter = design(Requirements { ..with_edges(shape, family, edges), timing: :zero_delay })
