@@ -20,6 +20,8 @@ fn wanted_losses(wanted: Requirements) -> Losses {
 
 fn loss(decibels: F64) -> F64 { (decibels / 10.0 * F64(10).ln()).expm1().sqrt() }
 
+fn decibels_of(loss: F64) -> F64 { (loss * loss).log1p() / F64(10).ln() * 10.0 }
+
 // Returns the order, with its fraction, at which the loss grows just enough.
 pub fn formula_order(wanted: Requirements, mapping: Mapping) -> F64 {
   claim not result.is_nan()
@@ -36,6 +38,21 @@ pub fn formula_order(wanted: Requirements, mapping: Mapping) -> F64 {
 
   // Widths that both round to 0 have no ratio, and no order tells such edges apart.
   if order.is_nan() { F64.infinity() } else { order }
+}
+
+// Solves the design formula for the ripple: returns the least for which it allows this order.
+// That's infinity if there's none. The order may be beyond any limit, so that a refusal can name
+// it.
+pub fn least_ripple_db(wanted: Requirements, mapping: Mapping, order: Int) -> F64 {
+  if not (mapping.selectivity > 1.0) { return F64.infinity() }
+
+  allowed = F64(order) + rounding_allowance
+  growth = match wanted.family {
+    :butterworth => mapping.selectivity.pow(allowed)
+    :chebyshev_1 | :chebyshev_2 => (allowed * mapping.selectivity.acosh()).cosh()
+  }
+
+  wanted.timing.passes * decibels_of(wanted_losses(wanted).reject / growth)
 }
 
 // Returns the lowest whole order that reaches `needed`.

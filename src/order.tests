@@ -1,4 +1,4 @@
-import ./requirements { Band }
+import ./requirements { Band, Timing }
 
 // Frequencies are fractions of half the sample rate, as textbooks give them.
 fn edges(keep: List<Band>, reject: List<Band>, reduction_db: F64) -> Requirements {
@@ -67,4 +67,31 @@ test "edges that warping has swapped need an unlimited order" {
   swapped = Mapping { ..mapping.choices(wanted)[0], selectivity: F64(1).nextafter(0.0) }
   expect formula_order(Requirements { ..wanted, family: each(Family.all) }, swapped)
     == F64.infinity()
+}
+
+test "an order's least ripple is just enough for the formula to allow it" {
+  (family, timing, order) = (each(Family.all), each(Timing.all), each(1, 2, 7, 32, 99))
+  wanted = Requirements {
+    ..edges([Band.below(0.2)], [Band.above(0.3)], 60.0),
+    family,
+    timing,
+    max_order: 100,
+  }
+
+  least = least_ripple_db(wanted, mapping.choices(wanted)[0], order)
+  expect order_for(Requirements { ..wanted, ripple_db: least * (1.0 + 1e-11) }) == order
+  expect order_for(Requirements { ..wanted, ripple_db: least * (1.0 - 1e-11) }) == order + 1
+}
+
+test "a huge order needs no ripple, unless warping has left the edges no room" {
+  wanted = Requirements {
+    ..edges([Band.below(0.2)], [Band.above(0.3)], 60.0),
+    family: each(Family.all),
+  }
+
+  apart = mapping.choices(wanted)[0]
+  expect least_ripple_db(wanted, apart, Int.max_value()) == 0.0
+
+  cramped = Mapping { ..apart, selectivity: each(1.0, F64(1).nextafter(0.0), F64.nan()) }
+  expect least_ripple_db(wanted, cramped, Int.max_value()) == F64.infinity()
 }
