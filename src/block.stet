@@ -1,9 +1,12 @@
 // A filter is a chain of blocks, and each block has one of the four plain shapes.
 
-import ./mapping { BlockShape }
+import ./mapping { BlockShape, Mapping }
 import ./requirements { Order }
 
 pub data Block { shape: BlockShape, order: Order }
+
+// What it takes to build a block: its edges, its order, and the part of the ripple that it may use.
+pub data Plan { edges: Mapping, order: Order, ripple_db: F64 }
 
 // The shape of a whole filter.
 pub type Shape = low_pass | high_pass | band_pass | band_stop | several_blocks

@@ -43,7 +43,9 @@ test "the limit itself is allowed, and a refusal says what would be needed" {
 
   error = DesignError.order_too_high(OrderTooHigh { needed: 16, max_order: 15 })
   expect order_for(Requirements { ..wanted, max_order: 15 }) fails error
-  expect "{error}".starts_with("the requirements need order 16, but max_order is 15: ")
+  expect "{error}"
+    == "the requirements need order 16, but max_order is 15: leave more room between the bands, or "
+      + "ask for more ripple or less reduction"
 }
 
 test "a refusal names the order that a higher limit would get, even for an exact fit" {
@@ -53,6 +55,7 @@ test "a refusal names the order that a higher limit would get, even for an exact
   expect lowest_order(needed, order - 1) fails DesignError.order_too_high(OrderTooHigh {
     needed: order,
     max_order: order - 1,
+    group: none,
   })
 }
 

@@ -69,8 +69,14 @@ pub type DesignError =
 
 pub data Overlap { keep: Band, reject: Band }
 
-// `needed` is none if the order is too large for an Int, as when two edges are all but equal.
-pub data OrderTooHigh { needed: Int?, max_order: Order }
+pub data OrderTooHigh {
+  // The lowest limit that would do. It's none if that's too large for an Int, as when two edges are
+  // all but equal.
+  needed: Int?,
+  max_order: Order,
+  // With several blocks, this spans the group of reject bands that needs the most of the ripple.
+  group: Band? = none,
+}
 
 pub DesignError is Shown {
   fn text(self) -> Text {
@@ -88,8 +94,14 @@ pub DesignError is Shown {
         "one filter can change between keeping and rejecting only twice, so use several in turn"
       :order_too_high(order) => {
         needed = if order.needed is some(n) { "order {n}" } else { "an unlimited order" }
+        place = if order.group is some(group) {
+          "around the reject group {group}"
+        } else {
+          "between the bands"
+        }
+
         "the requirements need {needed}, but max_order is {order.max_order}: leave more room "
-          + "between the bands, or ask for more ripple or less reduction"
+          + "{place}, or ask for more ripple or less reduction"
       }
       :beyond_precision =>
         "an F64 has too few digits for this filter: widen its narrowest band, move its edges away "

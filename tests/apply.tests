@@ -108,7 +108,11 @@ test "clean holds to the caller's order limit, and reports a bad design before a
 
   expect passband.clean(Requirements { ..wanted, max_order: 12 }, [
     each(1.0, F64.nan()),
-  ]) fails passband.DesignError.order_too_high(passband.OrderTooHigh { needed: 13, max_order: 12 })
+  ]) fails passband.DesignError.order_too_high(passband.OrderTooHigh {
+    needed: 13,
+    max_order: 12,
+    group: none,
+  })
 }
 
 test "clean designs and applies in one call, and passes on either kind of refusal" {

@@ -113,7 +113,12 @@ test "every order up to 100 can be had, and no limit is higher" {
 
 test "the order is limited to 32 unless the caller says otherwise" {
   wanted = Requirements { ..everyday(:low_pass, :butterworth), reject: [Band.above(70.0)] }
-  expect design(wanted) fails :order_too_high(passband.OrderTooHigh { needed: 43, max_order: 32 })
+  expect design(wanted) fails :order_too_high(passband.OrderTooHigh {
+    needed: 43,
+    max_order: 32,
+    group: none,
+  })
+
   expect design(Requirements { ..wanted, max_order: 43 }).order == 43
 }
 

@@ -1,0 +1,34 @@
+fn ecg() -> Requirements {
+  Requirements {
+    sample_rate: 500.0,
+    keep: [Band.between(0.7, 45.0), Band.between(55.0, 100.0)],
+    reject: [Band.below(0.1), Band.between(49.0, 51.0), Band.above(150.0)],
+    ripple_db: 0.5,
+    reduction_db: 40.0,
+  }
+}
+
+test "each block gets its share, and an even part of the ripple that's left" {
+  (wanted, total) = each(
+    (Requirements { ..ecg(), timing: :zero_delay }, 0.469),
+    (Requirements { ..ecg(), family: :chebyshev_2 }, 0.301),
+  )
+
+  plans = plan(wanted)
+  expect plans.map(it => it.order) == [3, 3, 6]
+  expect plans.sum(it => it.ripple_db).is_near(0.5, 1e-15)
+  for it in plans {
+    spare_db = it.ripple_db - least_ripple_db(wanted, it.edges, it.order)
+    expect (0.5 - 3.0 * spare_db).is_near(total, 0.0005)
+  }
+}
+
+test "a refusal gives the lowest limit that would do, and the group that needs the most" {
+  error =
+    DesignError.order_too_high(OrderTooHigh { needed: 9, max_order: 8, group: Band.above(150.0) })
+
+  expect plan(Requirements { ..ecg(), max_order: 8 }) fails error
+  expect "{error}"
+    == "the requirements need order 9, but max_order is 8: leave more room around the reject group "
+      + "150 Hz and up, or ask for more ripple or less reduction"
+}
