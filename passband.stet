@@ -5,7 +5,7 @@ pub module
 
 must only panic explicitly
 
-import ./src/block { whole_shape }
+import ./src/block { Plan, whole_shape }
 import ./src/chain { filtered, is_all_finite, is_first_bad }
 import ./src/mapping { Mapping, alternates_too_often, choices, has_shape }
 import ./src/order {
@@ -197,16 +197,26 @@ fn build(wanted: Requirements, edges: Mapping) -> Filter? {
   }
 
   lowest = lowest_order(formula_order(wanted, edges), wanted.max_order) catch _ { return none }
-  losses = balanced_losses(wanted, edges, lowest)
-  stages = prototype.stages(wanted.family, lowest, losses, edges.selectivity)
-  sections = stage.to_sections(stages, edges) catch _ { return none }
-  measured = response.measure(sections, wanted, edges, lowest)
+  assemble(wanted, [Plan { edges, order: lowest, ripple_db: wanted.ripple_db }])
+}
+
+// Builds the blocks and chains them. Returns none if rounding spoils them.
+fn assemble(wanted: Requirements, plans: [Plan]) -> Filter? {
+  var sections = List<Section>(), blocks = List<Block>(), highest: Order = 1
+  for Plan { edges, order, ripple_db } in plans {
+    losses = balanced_losses(Requirements { ..wanted, ripple_db }, edges, order)
+    stages = prototype.stages(wanted.family, order, losses, edges.selectivity)
+    sections.append(stage.to_sections(stages, edges) catch _ { return none })
+    blocks.push(Block { shape: edges.shape, order })
+    highest = max(highest, order)
+  }
+
+  measured = response.measure(sections, wanted, plans)
   if not measured.meets(wanted, sections) { return none }
-  blocks: List<Block> = [Block { shape: edges.shape, order: lowest }]
   Filter {
     requirements: wanted,
     shape: whole_shape(blocks),
-    order: lowest,
+    order: highest,
     blocks,
     sections,
     response: measured,

@@ -1,6 +1,7 @@
 // Measures what a chain of sections really does, from its rounded coefficients.
 
 import math { pi }
+import ./block { Plan }
 import ./mapping { Mapping }
 import ./requirements { Band, Order, Requirements }
 import ./section { Section, chain_gain_db }
@@ -31,19 +32,16 @@ const least_error_db = 1e-12
 // error grows with its sharpness. This allows about four roundings.
 const error_db_per_sharpness = 8e-15
 
-pub fn measure(
-  sections: [Section],
-  wanted: Requirements,
-  mapping: Mapping,
-  order: Order,
-) -> Response {
+pub fn measure(sections: [Section], wanted: Requirements, plans: [Plan]) -> Response {
   claim are_gains_of(result.points, sections, wanted)
   claim covers_its_points(result, wanted)
   claim has_band_ends(result.points, wanted)
 
-  grid = band_ends(wanted) + frequencies(wanted, mapping, order)
+  grid = band_ends(wanted) + frequencies(wanted, plans)
   first = measure_at(sections, wanted, grid)
-  if first.has_room(wanted) { return first }
+
+  // Several blocks move each other's peaks off the grid, by far more than rounding does.
+  if plans.size == 1 and first.has_room(wanted) { return first }
   measure_at(sections, wanted, grid + moved_peaks(sections, wanted, first.points))
 }
 
@@ -166,9 +164,14 @@ fn band_ends(wanted: Requirements) -> List<F64> {
 
 // An even grid would miss the peaks, which crowd toward the edges, so this includes where the
 // design put each of them.
-fn frequencies(wanted: Requirements, mapping: Mapping, order: Order) -> List<F64> {
+fn frequencies(wanted: Requirements, plans: [Plan]) -> List<F64> {
   rate = wanted.sample_rate
-  var all = List.filled_by(even_steps + 1, step => rate / 2.0 * (F64(step) / F64(even_steps)))
+  List.filled_by(even_steps + 1, step => rate / 2.0 * (F64(step) / F64(even_steps)))
+    + plans.flat_map(plan => block_frequencies(plan.edges, plan.order, rate))
+}
+
+fn block_frequencies(mapping: Mapping, order: Order, rate: F64) -> List<F64> {
+  var all = List<F64>()
 
   // A Chebyshev polynomial's peaks and zeros are the sines of multiples of pi / (2 order).
   steps = order * steps_per_order

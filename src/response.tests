@@ -27,7 +27,8 @@ test "a filter's one worst gain is found, wherever it has moved between the meas
       Requirements { ..loose, reduction_db: 10.0 * F64(48.5 * 48.5 + 1.0).log10() / slack }
     }
 
-    expect measure(sections, wanted, planned, 4).meets(wanted, sections) == (slack > 1.0)
+    plan = Plan { edges: planned, order: 4, ripple_db: wanted.ripple_db }
+    expect measure(sections, wanted, [plan]).meets(wanted, sections) == (slack > 1.0)
   }
 }
 
