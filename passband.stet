@@ -11,6 +11,7 @@ import ./src/mapping { Mapping, alternates_too_often, choices, has_shape }
 import ./src/order {
   balanced_losses, formula_order, is_enough, is_fair_refusal, is_lowest, lowest_order,
 }
+import ./src/planning
 import ./src/prototype
 import ./src/requirements { has_conflict, has_sound_bands, is_conflict, is_first_mistake, is_valid }
 import ./src/response { are_gains_of, covers_its_points, has_band_ends, is_in }
@@ -101,24 +102,24 @@ pub fn clean(wanted: Requirements, recording: [F64]) -> Cleaned fails DesignErro
 }
 
 // Returns the filter of the lowest order that meets the requirements. If several shapes fit, it's
-// the one with the fewest poles.
+// the one with the fewest poles. If none does, it's the chain of blocks with the fewest.
 pub fn design(wanted: Requirements) -> Filter fails DesignError {
   claim if succeeds { identical(result.requirements, wanted) }
-  claim if succeeds { result.blocks is [only] and has_shape(wanted, only.shape) }
+  claim if succeeds and not alternates_too_often(wanted) {
+    result.blocks is [only] and has_shape(wanted, only.shape)
+  }
 
   claim if succeeds { not has_conflict(wanted) }
   claim if has_sound_bands(wanted) and has_conflict(wanted) { fails :overlap(_) }
   claim if fails :overlap(named) { is_conflict(wanted, named) }
 
-  // Mistakes come first, then the transitions, and then the order.
+  // Mistakes come first, and then the order.
   claim if not is_valid(wanted) { fails error and is_first_mistake(wanted, error) }
-  claim (fails :too_many_transitions) == (is_valid(wanted) and alternates_too_often(wanted))
-  claim if is_valid(wanted) and fails {
-    fails :too_many_transitions | :order_too_high(_) | :beyond_precision
-  }
+  claim if is_valid(wanted) and fails { fails :order_too_high(_) | :beyond_precision }
 
-  claim if succeeds {
-    result.order <= wanted.max_order and any edges in choices(wanted) {
+  claim if succeeds { result.order <= wanted.max_order }
+  claim if succeeds and not alternates_too_often(wanted) {
+    any edges in choices(wanted) {
       result.blocks[0].shape == edges.shape
         and is_lowest(result.order, formula_order(wanted, edges))
     }
@@ -137,7 +138,7 @@ pub fn design(wanted: Requirements) -> Filter fails DesignError {
     }
   }
 
-  claim if fails :order_too_high(refusal) {
+  claim if not alternates_too_often(wanted) and fails :order_too_high(refusal) {
     any edges in choices(wanted) {
       is_fair_refusal(refusal, formula_order(wanted, edges), wanted.max_order)
     }
@@ -168,7 +169,11 @@ pub fn design(wanted: Requirements) -> Filter fails DesignError {
 
   requirements.check(wanted)
   fitting = choices(wanted)
-  easiest = fitting.min_by(edges => formula_order(wanted, edges)) else fail :too_many_transitions
+  easiest = fitting.min_by(edges => formula_order(wanted, edges)) else {
+    // No one shape fits bands that alternate more than twice.
+    return assemble(wanted, planning.plan(wanted)) else fail :beyond_precision
+  }
+
   prove every edges in fitting {
     if is_enough(wanted.max_order, formula_order(wanted, edges)) {
       is_enough(wanted.max_order, formula_order(wanted, easiest))
@@ -203,8 +208,10 @@ fn build(wanted: Requirements, edges: Mapping) -> Filter? {
 // Builds the blocks and chains them. Returns none if rounding spoils them.
 fn assemble(wanted: Requirements, plans: [Plan]) -> Filter? {
   var sections = List<Section>(), blocks = List<Block>(), highest: Order = 1
+  var allotted = copy wanted
   for Plan { edges, order, ripple_db } in plans {
-    losses = balanced_losses(Requirements { ..wanted, ripple_db }, edges, order)
+    allotted.ripple_db = ripple_db
+    losses = balanced_losses(allotted, edges, order)
     stages = prototype.stages(wanted.family, order, losses, edges.selectivity)
     sections.append(stage.to_sections(stages, edges) catch _ { return none })
     blocks.push(Block { shape: edges.shape, order })

@@ -41,7 +41,7 @@ test "unsorted, repeated and nested bands count by their nearest edges" {
   expect scattered == plain
 }
 
-test "bands that alternate three times are refused" {
+test "no one shape fits bands that alternate three times" {
   odd: List<Band> = [Band.below(40.0), band(60.0, 90.0)]
   even: List<Band> = [band(49.0, 51.0), Band.above(120.0)]
   expect fitting(odd, even).is_empty()

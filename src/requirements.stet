@@ -63,7 +63,6 @@ pub type DesignError =
   | bad_band(Band)
   | band_too_high(Band)
   | overlap(Overlap)
-  | too_many_transitions
   | order_too_high(OrderTooHigh)
   | beyond_precision
 
@@ -90,8 +89,6 @@ pub DesignError is Shown {
       :band_too_high(band) =>
         "the band {band} doesn't fit below half the sample rate, which is all that samples can hold"
       :overlap(bands) => "the keep band {bands.keep} overlaps the reject band {bands.reject}"
-      :too_many_transitions =>
-        "one filter can change between keeping and rejecting only twice, so use several in turn"
       :order_too_high(order) => {
         needed = if order.needed is some(n) { "order {n}" } else { "an unlimited order" }
         place = if order.group is some(group) {
@@ -185,7 +182,7 @@ pub spec fn is_first_mistake(wanted: Requirements, error: DesignError) -> Bool {
     :bad_ripple => has_usable_bands(wanted) and not is_positive(wanted.ripple_db)
     :bad_reduction =>
       has_usable_bands(wanted) and is_positive(wanted.ripple_db) and not is_valid(wanted)
-    :too_many_transitions | :order_too_high(_) | :beyond_precision => false
+    :order_too_high(_) | :beyond_precision => false
   }
 }
 

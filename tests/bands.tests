@@ -96,7 +96,10 @@ test "each arrangement of up to five bands gets its shape, its gains and the low
       [:rejected, :kept, :rejected] => :band_pass
       [:kept, :rejected, :kept] => :band_stop
       else => {
-        expect design(wanted) fails :too_many_transitions
+        chained = design(wanted)
+        expect chained.shape == :several_blocks
+        expect chained.blocks.size == pattern.count(role => role is :rejected)
+        model.expect_gains(chained.sections, wanted)
         continue
       }
     }

@@ -1,14 +1,101 @@
 // Filters of several blocks, for the cases that the owner worked out.
-import passband { Band, Block, Requirements, design }
+import math { tau }
+import passband {
+  Band, Block, DesignError, Filter, OrderTooHigh, Overlap, Requirements, clean, design,
+}
+import ./cases { ecg, harmonics }
+import ./model
 
-fn ecg() -> Requirements {
-  Requirements {
-    sample_rate: 500.0,
-    keep: [Band.between(0.7, 45.0), Band.between(55.0, 100.0)],
-    reject: [Band.below(0.1), Band.between(49.0, 51.0), Band.above(150.0)],
-    ripple_db: 0.5,
-    reduction_db: 40.0,
+fn orders(filter: Filter) -> List<Int> { filter.blocks.map(block => Int(block.order)) }
+
+test "an ECG gets a high-pass, a band-stop and a low-pass, with one pole fewer than even thirds" {
+  wanted = each(
+    Requirements { ..ecg(), timing: :zero_delay },
+    Requirements { ..ecg(), family: :chebyshev_2 },
+  )
+
+  filter = design(wanted)
+  expect filter.blocks == [
+    Block { shape: :high_pass, order: 3 },
+    Block { shape: :band_stop, order: 3 },
+    Block { shape: :low_pass, order: 6 },
+  ]
+
+  expect filter.shape == :several_blocks and filter.order == 6
+  expect filter.poles() == 15 and filter.sections.size == 8
+  model.expect_gains(filter.sections, wanted)
+}
+
+fn sine(hz: F64, index: Int) -> F64 { (tau * hz * F64(index) / 500.0).sin() }
+
+test "one call takes out drift, hum and hiss, wherever I started or stopped recording" {
+  recording =
+    List.filled_by(100_000, n => 1013.0 + [0.05, 10.0, 50.0, 200.0].sum(hz => sine(hz, n)))
+  wanted = Requirements { ..ecg(), timing: :zero_delay }
+  whole = clean(wanted, recording)
+  (settled, gain) = (whole.settled_part(), F64(10).pow(whole.filter.gain_db(10.0) / 20.0))
+  expect not settled.is_empty()
+  for n in settled.start..settled.end {
+    expect whole.samples[n].is_near(gain * sine(10.0, n), 0.035)
   }
+
+  stretch = clean(wanted, recording[21_234..71_234])
+  part = stretch.settled_part()
+  expect not part.is_empty()
+  for n in part.start..part.end {
+    expect stretch.samples[n].is_near(whole.samples[21_234 + n], 0.004)
+  }
+}
+
+test "the limit is on each block, and one that it holds down takes ripple from the others" {
+  (free, limited) = (design(ecg()), design(Requirements { ..ecg(), max_order: 9 }))
+  expect orders(free) == [4, 4, 10] and free.poles() == 22
+  expect orders(limited) == [4, 5, 9] and limited.poles() == 23
+
+  refusal = OrderTooHigh { needed: 9, max_order: 8, group: Band.above(150.0) }
+  expect design(Requirements { ..ecg(), max_order: 8 }) fails DesignError.order_too_high(refusal)
+}
+
+test "a refusal names the group that has too little room, unless bands overlap" {
+  var wanted = ecg()
+  wanted.keep[0].to = 48.9
+  refusal = OrderTooHigh { needed: 59, max_order: 32, group: Band.between(49.0, 51.0) }
+  expect design(wanted) fails DesignError.order_too_high(refusal)
+
+  wanted.keep[0].to = each(45.0, 48.9)
+  wanted.keep[1].to = 150.0
+  overlap = Overlap { keep: Band.between(55.0, 150.0), reject: Band.above(150.0) }
+  expect design(wanted) fails DesignError.overlap(overlap)
+}
+
+test "reject bands with no keep band between them share a block, of any shape that fits" {
+  hum = Band.between(49.0, 51.0)
+  wanted = Requirements {
+    ..ecg(),
+    keep: [Band.between(55.0, 95.0), Band.below(45.0)],
+    reject: [Band.above(200.0), hum, Band.between(150.0, 160.0)],
+    timing: :zero_delay,
+  }
+
+  notch = Block { shape: :band_stop, order: 3 }
+  expect design(wanted).blocks == [notch, Block { shape: :low_pass, order: 6 }]
+  expect design(Requirements { ..wanted, reject: [hum, Band.between(99.0, 101.0)] }).blocks
+    == [notch, notch]
+}
+
+test "nine harmonics take 56 poles" {
+  filter = design(harmonics(9, 1000.0))
+  expect filter.blocks.all(block => block.shape is :band_stop) and filter.poles() == 56
+  expect orders(filter) is [4, 3, 3, 3, 3, 3, 3, 3, 3] | [3, 3, 3, 3, 3, 3, 3, 3, 4]
+  model.expect_gains(filter.sections, filter.requirements)
+}
+
+test "forty harmonics take 306 poles" {
+  filter = design(harmonics(40, 8000.0))
+  expect filter.blocks.all(block => block.shape is :band_stop)
+  expect orders(filter) == List.filled(33, 4) + List.filled(7, 3)
+  expect filter.poles() == 306 and filter.sections.size == 153
+  model.expect_gains(filter.sections, filter.requirements)
 }
 
 test "bands that alternate twice get one block, even where two would have fewer poles" {

@@ -22,6 +22,30 @@ pub fn everyday(shape: BlockShape, family: Family) -> Requirements {
   with_edges(shape, family, [30.0, 60.0, 100.0, 150.0])
 }
 
+pub fn ecg() -> Requirements {
+  Requirements {
+    sample_rate: 500.0,
+    keep: [Band.between(0.7, 45.0), Band.between(55.0, 100.0)],
+    reject: [Band.below(0.1), Band.between(49.0, 51.0), Band.above(150.0)],
+    ripple_db: 0.5,
+    reduction_db: 40.0,
+  }
+}
+
+// Rejects within 1 Hz of the first multiples of 50 Hz, and keeps all that's 5 Hz or more from them.
+pub fn harmonics(count: Size, sample_rate: F64) -> Requirements {
+  hums = List.filled_by(count, index => 50.0 * F64(index + 1))
+  var keep = [Band.below(45.0)] + hums.map(hz => Band.between(hz + 5.0, hz + 45.0))
+  keep[count].to = F64.infinity()
+  Requirements {
+    ..ecg(),
+    sample_rate,
+    keep,
+    reject: hums.map(hz => Band.between(hz - 1.0, hz + 1.0)),
+    timing: :zero_delay,
+  }
+}
+
 // Widens the gaps between the bands until the highest order is enough.
 pub fn steepest(shape: BlockShape, family: Family, timing: Timing, low: F64, high: F64) -> Filter {
   var ratio = 1.001

@@ -11,8 +11,8 @@ type Mistake =
   | no_reject
   | ripple
   | reduction
-  | transitions
   | order
+  | order_of_blocks
 
 fn with_mistakes(mistakes: [Mistake]) -> Requirements {
   var wanted = everyday(:low_pass, :butterworth)
@@ -27,11 +27,11 @@ fn with_mistakes(mistakes: [Mistake]) -> Requirements {
       :no_keep | :no_reject => {}
       :ripple => wanted.ripple_db = 0.0
       :reduction => wanted.reduction_db = 301.0
-      :transitions => {
+      :order => wanted.max_order = 12
+      :order_of_blocks => {
         if not mistakes.has(:no_keep) { wanted.keep.push(Band.between(85.0, 90.0)) }
         if not mistakes.has(:no_reject) { wanted.reject.push(Band.between(70.0, 75.0)) }
       }
-      :order => wanted.max_order = 12
     }
   }
 
@@ -39,16 +39,16 @@ fn with_mistakes(mistakes: [Mistake]) -> Requirements {
 }
 
 table refusal(mistake: Mistake) -> DesignError {
-  :sample_rate => :bad_sample_rate
-  :keep_band   => :bad_band(Band.between(9.0, 8.0))
-  :reject_band => :band_too_high(Band.above(600.0))
-  :overlap     => :overlap(Overlap { keep: Band.below(60.0), reject: Band.between(5.0, 6.0) })
-  :no_keep     => :nothing_to_keep
-  :no_reject   => :nothing_to_reject
-  :ripple      => :bad_ripple
-  :reduction   => :bad_reduction
-  :transitions => :too_many_transitions
-  :order       => :order_too_high(OrderTooHigh { needed: 13, max_order: 12 })
+  :sample_rate     => :bad_sample_rate
+  :keep_band       => :bad_band(Band.between(9.0, 8.0))
+  :reject_band     => :band_too_high(Band.above(600.0))
+  :overlap         => :overlap(Overlap { keep: Band.below(60.0), reject: Band.between(5.0, 6.0) })
+  :no_keep         => :nothing_to_keep
+  :no_reject       => :nothing_to_reject
+  :ripple          => :bad_ripple
+  :reduction       => :bad_reduction
+  :order           => :order_too_high(OrderTooHigh { needed: 13, max_order: 12 })
+  :order_of_blocks => :order_too_high(OrderTooHigh { needed: 61, max_order: 32, group: Band.above(100.0) })
 }
 
 test "of two mistakes, the first in the documented order is reported" {
@@ -57,6 +57,9 @@ test "of two mistakes, the first in the documented order is reported" {
   for second in Mistake.all[Int(first)..] {
     // Nothing can overlap an empty list.
     if first is :overlap and second is :no_keep | :no_reject { continue }
+
+    // These two are the same mistake, made with few bands or with many.
+    if first is :order and second is :order_of_blocks { continue }
     expect design(with_mistakes([second, first])) fails refusal(first)
   }
 }
@@ -70,7 +73,7 @@ test "each refusal's message says what's at fault" {
     (DesignError.nothing_to_reject, "no band to reject"),
     (refusal(:keep_band), "the band 9 to 8 Hz must start"),
     (refusal(:reject_band), "the band 600 Hz and up doesn't fit"),
-    (DesignError.too_many_transitions, "only twice"),
+    (refusal(:order_of_blocks), "around the reject group 100 Hz and up"),
     (DesignError.order_too_high(OrderTooHigh { needed: none, max_order: 9 }), "an unlimited order"),
     (DesignError.beyond_precision, "too few digits"),
   )
