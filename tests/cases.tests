@@ -124,3 +124,37 @@ pub fn Drawn.is_cramped(self) -> Bool {
   rate = @requirements().sample_rate
   @gaps.any(((gap, decade)) => F64(gap) * F64(10).powi(decade) < rate / 10_000.0)
 }
+
+// Returns bands that alternate 3 to 8 times, in no order. Some come in runs, and the outer ones may
+// stop short of the ends. No edge is within a ten-thousandth of the sample rate from another.
+pub fn drawn_with_many_bands(seed: u64) -> Requirements {
+  var rng = random.new(seed), keep = List<Band>(), reject = List<Band>()
+  var is_kept = rng.below(2) == 0, hz = if rng.below(2) == 0 { 0.0 } else { step(edit rng) }
+  runs = rng.between(4, 9)
+  for run in 1..=runs {
+    edit bands = if is_kept { keep } else { reject }
+    for _ in 0..rng.between(1, 2) {
+      to = hz + step(edit rng)
+      bands.push(Band.between(hz, to))
+      hz = to + step(edit rng)
+    }
+
+    if run == runs and rng.below(2) == 0 { bands[bands.size - 1].to = F64.infinity() }
+    is_kept = not is_kept
+  }
+
+  rng.shuffle(edit keep)
+  rng.shuffle(edit reject)
+  Requirements {
+    sample_rate: 2.0 * hz,
+    keep,
+    reject,
+    ripple_db: F64(10).pow(4.0 * rng.float() - 3.0),
+    reduction_db: 10.01 + 110.0 * rng.float().powi(2),
+    family: Family.all[rng.below(3)],
+    timing: Timing.all[rng.below(2)],
+    max_order: [8, 32, 32, 100][rng.below(4)],
+  }
+}
+
+fn step(edit rng: random.Rng) -> F64 { F64(100).pow(rng.float()) }

@@ -59,7 +59,7 @@ fn separation(keep: [F64], reject: [F64], center: F64) -> F64 {
   max(rejected[0] / kept[kept.size - 1], kept[0] / rejected[rejected.size - 1])
 }
 
-fn distance(frequency: F64, center: F64) -> F64 {
+pub fn distance(frequency: F64, center: F64) -> F64 {
   if center == 0.0 { frequency } else { (frequency - center * center / frequency).abs() }
 }
 
