@@ -1,8 +1,9 @@
 // Filters of several blocks, for the cases that the owner worked out.
 import math { tau }
 import passband {
-  Band, Block, DesignError, Filter, OrderTooHigh, Overlap, Requirements, clean, design,
+  Band, Block, DesignError, Family, Filter, OrderTooHigh, Overlap, Requirements, clean, design,
 }
+import ./block_model
 import ./cases { ecg, harmonics }
 import ./model
 
@@ -96,6 +97,60 @@ test "forty harmonics take 306 poles" {
   expect orders(filter) == List.filled(33, 4) + List.filled(7, 3)
   expect filter.poles() == 306 and filter.sections.size == 153
   model.expect_gains(filter.sections, filter.requirements)
+}
+
+test "shares that fit the ripple exactly are accepted, and any less costs a pole" {
+  roomy = Requirements { ..ecg(), family: each(Family.all) }
+  (poles, ripple_db) = block_model.cheapest(roomy) else panic("the ECG can be designed")
+  expect design(Requirements { ..roomy, ripple_db }).poles() == poles
+  expect design(Requirements { ..roomy, ripple_db: ripple_db * 0.999999 }).poles() > poles
+}
+
+test "the limit that would do can be over 100, or too high to count" {
+  var wanted = ecg()
+  wanted.keep[1].to = 149.9
+
+  // That's for a band-pass. A low-pass would need 4,283.
+  steep = OrderTooHigh { needed: 4255, max_order: 32, group: Band.above(150.0) }
+  expect design(wanted) fails DesignError.order_too_high(steep)
+
+  // Both of these edges are 0 once they're divided by the sample rate.
+  (wanted.reject[0].to, wanted.keep[0].from) = (1e-323, 2e-323)
+  endless = OrderTooHigh { needed: none, max_order: 32, group: Band.below(1e-323) }
+  expect design(wanted) fails DesignError.order_too_high(endless)
+}
+
+test "a chain that rounding spoils is refused" {
+  wanted = Requirements { ..ecg(), family: each(Family.all) }
+  expect design(Requirements { ..wanted, sample_rate: 1e5 }) succeeds
+  expect design(Requirements { ..wanted, sample_rate: 1e12 }) fails :beyond_precision
+}
+
+test "any numbers at all get a chain that meets them, or a refusal" (
+  family: Family,
+  numbers: [F64; 8],
+  rate: F64,
+  ripple_db: F64,
+  reduction_db: F64,
+) {
+  hz = numbers.map(it => it.abs()).sorted_by(it => it)
+  wanted = Requirements {
+    sample_rate: hz[7] * 2.0 + rate.abs(),
+    keep: [Band.between(hz[1], hz[2]), Band.between(hz[5], hz[6])],
+    reject: [Band.below(hz[0]), Band.between(hz[3], hz[4]), Band.above(hz[7])],
+    ripple_db: ripple_db.abs(),
+    reduction_db: ripple_db.abs() + reduction_db.abs(),
+    family,
+  }
+
+  filter = design(wanted) catch _ { return }
+  for kept in model.sweep(wanted.keep, wanted.sample_rate, 50) {
+    expect filter.gain_db(kept).abs() <= wanted.ripple_db * 1.000001
+  }
+
+  for rejected in model.sweep(wanted.reject, wanted.sample_rate, 50) {
+    expect filter.gain_db(rejected) <= -wanted.reduction_db * 0.999999
+  }
 }
 
 test "bands that alternate twice get one block, even where two would have fewer poles" {

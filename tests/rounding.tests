@@ -1,7 +1,7 @@
 import math { tau }
 import passband { Band, Family, Requirements, BlockShape, design }
 import random
-import ./cases { steepest, with_edges }
+import ./cases { harmonics, steepest, with_edges }
 import ./model { largest_difference }
 
 // In exact arithmetic, tripling the input would triple the output, so any difference is rounding.
@@ -14,6 +14,15 @@ test "rounding adds less than a billionth, even at the highest orders" {
   for _ in 0..10_000 { noise.push(rng.normal()) }
   tripled = filter.apply(noise.map(x => 3.0 * x))
   expect largest_difference(filter.apply(noise), tripled.map(x => x / 3.0)) < 1e-9
+}
+
+test "so it does in a chain of forty blocks" {
+  set_time_limit(120s)
+  filter =
+    design(Requirements { ..harmonics(40, 8000.0), family: each(Family.all), timing: :forward })
+  recording = cases.noise(1, 10_000)
+  tripled = filter.apply(recording.map(x => 3.0 * x))
+  expect largest_difference(filter.apply(recording), tripled.map(x => x / 3.0)) < 1e-9
 }
 
 test "hum in a fast recording falls by the whole reduction, and isn't replaced by rounding noise" {

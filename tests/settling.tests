@@ -2,7 +2,9 @@ import math { tau }
 import passband {
   Band, Family, Filter, Requirements, SettledPart, BlockShape, Timing, clean, design,
 }
-import ./cases { drawn_evenly, everyday, noise, steepest, with_edges }
+import ./cases {
+  drawn_evenly, drawn_with_many_bands, ecg, everyday, harmonics, noise, steepest, with_edges,
+}
 import ./model { allowance, largest_difference }
 
 fn sway() -> Requirements {
@@ -142,6 +144,31 @@ test "so it is for a filter that hardly rings, with poles at or near 0" {
 test "so it is for any filter that's quick enough to run to its end" (seed: u64) {
   set_time_limit(120s)
   filter = design(drawn_evenly(seed).requirements()) catch _ { return }
+  if filter.settling_count <= 100_000 / filter.sections.size { expect_fair_count(filter) }
+}
+
+test "so it is for a whole chain of blocks" {
+  set_time_limit(120s)
+  (ripple_db, reduction_db) = each((6.0, 6.1), (0.5, 40.0))
+  expect_fair_count(design(Requirements {
+    ..each(ecg(), harmonics(9, 1000.0)),
+    ripple_db,
+    reduction_db,
+    family: each(Family.all),
+    timing: each(Timing.all),
+  }))
+}
+
+// Their ringing mostly cancels, and the count can't allow for that.
+test "so it is for forty harmonics, with the figures that allow the most" {
+  set_time_limit(120s)
+  wanted = Requirements { ..harmonics(40, 4100.0), ripple_db: 6.0, reduction_db: 6.1 }
+  expect_fair_count(design(Requirements { ..wanted, timing: each(Timing.all) }))
+}
+
+test "so it is for any chain that's quick enough to run to its end" (seed: u64) {
+  set_time_limit(120s)
+  filter = design(drawn_with_many_bands(seed)) catch :order_too_high(_) { return }
   if filter.settling_count <= 100_000 / filter.sections.size { expect_fair_count(filter) }
 }
 

@@ -1,6 +1,6 @@
 import math { tau }
 import passband { Band, Family, Filter, Requirements, BlockShape, design }
-import ./cases { drawn_evenly, everyday, noise, steepest, with_edges }
+import ./cases { drawn_evenly, drawn_with_many_bands, everyday, noise, steepest, with_edges }
 import ./model { largest_difference, tone }
 
 fn zero_delay(shape: BlockShape, family: Family) -> Filter {
@@ -161,6 +161,13 @@ test "the samples are the plain model's, however slowly the filter settles" {
 test "so they are for any requirements" (seed: u64, size: u8) {
   wanted = Requirements { ..drawn_evenly(seed).requirements(), timing: :zero_delay }
   expect_like_model(design(wanted) catch _ { return }, noise(seed, size), 1e-5)
+}
+
+test "so they are for any chain of blocks" (seed: u64, size: u8) {
+  set_time_limit(120s)
+  wanted = Requirements { ..drawn_with_many_bands(seed), timing: :zero_delay }
+  filter = design(wanted) catch :order_too_high(_) { return }
+  expect_like_model(filter, noise(seed, size), 1e-8)
 }
 
 test "so they are at every length, up to one that's padded" {
