@@ -11,7 +11,7 @@ import ./src/mapping { Mapping, alternates_too_often, choices, has_shape }
 import ./src/order {
   balanced_losses, formula_order, is_enough, is_fair_refusal, is_lowest, lowest_order,
 }
-import ./src/planning
+import ./src/planning { fits, is_fair_to_groups, is_no_dearer }
 import ./src/prototype
 import ./src/requirements { has_conflict, has_sound_bands, is_conflict, is_first_mistake, is_valid }
 import ./src/response { are_gains_of, covers_its_points, has_band_ends, is_in }
@@ -144,6 +144,25 @@ pub fn design(wanted: Requirements) -> Filter fails DesignError {
     }
   }
 
+  // Bands that alternate more than twice get the blocks with the fewest poles whose shares fit.
+  claim if succeeds {
+    (result.shape is :several_blocks) == alternates_too_often(wanted)
+  }
+
+  claim if succeeds and alternates_too_often(wanted) {
+    fits(result.blocks, wanted) and every other: List<Block> {
+      if fits(other, wanted) { is_no_dearer(result.blocks, other, wanted) }
+    }
+  }
+
+  claim if is_valid(wanted) and alternates_too_often(wanted) {
+    (fails :order_too_high(_)) == not any blocks: List<Block> { fits(blocks, wanted) }
+  }
+
+  claim if alternates_too_often(wanted) and fails :order_too_high(refusal) {
+    is_fair_to_groups(refusal, wanted)
+  }
+
   claim if succeeds {
     result.response.ripple_db <= wanted.ripple_db * 1.000001
       and result.response.reduction_db >= wanted.reduction_db * 0.999999
@@ -207,14 +226,29 @@ fn build(wanted: Requirements, edges: Mapping) -> Filter? {
 
 // Builds the blocks and chains them. Returns none if rounding spoils them.
 fn assemble(wanted: Requirements, plans: [Plan]) -> Filter? {
+  proved require not plans.is_empty(), every plan in plans { plan.order <= wanted.max_order }
+  claim if result is some(filter) {
+    identical(filter.requirements, wanted) and filter.blocks == plans.map(it => it.block())
+  }
+
   var sections = List<Section>(), blocks = List<Block>(), highest: Order = 1
   var allotted = copy wanted
-  for Plan { edges, order, ripple_db } in plans {
+  for index, plan in plans {
+    invariant blocks == plans[..index].map(it => it.block())
+    invariant sections.size == blocks.sum(block => block.section_count())
+    invariant every block in blocks { block.order <= highest }
+    invariant if index == 0 {
+      highest == 1
+    } else {
+      any block in blocks { block.order == highest }
+    }
+
+    Plan { edges, order, ripple_db } = plan
     allotted.ripple_db = ripple_db
     losses = balanced_losses(allotted, edges, order)
     stages = prototype.stages(wanted.family, order, losses, edges.selectivity)
     sections.append(stage.to_sections(stages, edges) catch _ { return none })
-    blocks.push(Block { shape: edges.shape, order })
+    blocks.push(plan.block())
     highest = max(highest, order)
   }
 

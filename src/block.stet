@@ -14,6 +14,8 @@ pub type Shape = low_pass | high_pass | band_pass | band_stop | several_blocks
 // A band-pass or a band-stop has two poles for each order.
 pub fn Block.poles(self) -> Int { @order * @shape.poles_per_order }
 
+pub fn Plan.block(self) -> Block { Block { shape: @edges.shape, order: @order } }
+
 pub fn whole_shape(blocks: [Block]) -> Shape {
   [only] = blocks else return :several_blocks
   match only.shape {

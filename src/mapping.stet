@@ -24,6 +24,16 @@ fn unwarp(warped: F64, sample_rate: F64) -> F64 { warped.atan() / pi * sample_ra
 // Returns a mapping for each shape that fits. Nothing is asked of a frequency that's in no band, so
 // a band filter can often do the job of a low-pass or a high-pass.
 pub fn choices(wanted: Requirements) -> List<Mapping> {
+  claim every edges in result {
+    Mapping.of(wanted, edges.shape) is some(it) and identical(it, edges)
+  }
+
+  claim every shape: BlockShape {
+    if Mapping.of(wanted, shape) is some(it) {
+      any edges in result { identical(it, edges) }
+    }
+  }
+
   claim if is_valid(wanted) { result.is_empty() == alternates_too_often(wanted) }
   claim if is_valid(wanted) {
     every edges in result { has_shape(wanted, edges.shape) }

@@ -44,7 +44,7 @@ pub fn formula_order(wanted: Requirements, mapping: Mapping) -> F64 {
 // That's infinity if there's none. The order may be beyond any limit, so that a refusal can name
 // it.
 pub fn least_ripple_db(wanted: Requirements, mapping: Mapping, order: Int) -> F64 {
-  if not (mapping.selectivity > 1.0) { return F64.infinity() }
+  claim result >= 0.0
 
   allowed = F64(order) + rounding_allowance
   growth = match wanted.family {
@@ -52,7 +52,9 @@ pub fn least_ripple_db(wanted: Requirements, mapping: Mapping, order: Int) -> F6
     :chebyshev_1 | :chebyshev_2 => (allowed * mapping.selectivity.acosh()).cosh()
   }
 
-  wanted.timing.passes * decibels_of(wanted_losses(wanted).reject / growth)
+  // As in `formula_order`, rounding can leave edges that no order tells apart, or a NaN.
+  ripple_db = wanted.timing.passes * decibels_of(wanted_losses(wanted).reject / growth)
+  if mapping.selectivity > 1.0 and ripple_db >= 0.0 { ripple_db } else { F64.infinity() }
 }
 
 // Returns the lowest whole order that reaches `needed`.
@@ -95,6 +97,7 @@ pub spec fn is_lowest(order: Order, needed: F64) -> Bool {
 // The refusal names the caller's own limit, and an order above it that would be enough.
 pub spec fn is_fair_refusal(refusal: OrderTooHigh, needed: F64, max_order: Order) -> Bool {
   refusal.max_order == max_order
+    and refusal.group is none
     and if refusal.needed is some(order) { order > max_order and F64(order) >= needed - 1e-9 }
 }
 

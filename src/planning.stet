@@ -2,40 +2,71 @@
 
 import ./block { Block, Plan }
 import ./group { alone, groups }
-import ./mapping { Mapping, choices }
+import ./mapping { BlockShape, Mapping, choices }
 import ./order { least_ripple_db }
-import ./requirements { Band, DesignError, OrderTooHigh, Requirements }
-import ./sharing { Offer, cheapest, total_db }
+import ./requirements { Band, DesignError, OrderTooHigh, Requirements, is_valid }
+import ./sharing { Offer, cheapest, is_choice, is_on, poles_of, shares_of, total_db }
 
-// Returns the blocks with the fewest poles in all. The requirements must have passed their check.
+// Returns the blocks with the fewest poles in all.
 pub fn plan(wanted: Requirements) -> List<Plan> fails DesignError {
+  proved require is_valid(wanted)
+  claim if fails { fails :order_too_high(_) }
+  claim if fails :order_too_high(refused) { is_fair_to_groups(refused, wanted) }
+  claim if succeeds { fits(result.map(it => it.block()), wanted) }
+  claim every other: List<Block> {
+    if fits(other, wanted) {
+      succeeds and is_no_dearer(result.map(it => it.block()), other, wanted)
+    }
+  }
+
   bands = groups(wanted)
   menus = bands.map(group => menu(wanted, group))
+  prove every other: List<Block> {
+    if fits(other, wanted) { is_choice(offers(other, wanted, bands), menus) }
+  }
+
   choice = cheapest(menus, wanted.ripple_db) else fail :order_too_high(refusal(wanted, bands))
 
   // An even split gives each block room for rounding, however small its share is.
   spare_db = (wanted.ripple_db - total_db(choice)) / F64(choice.size)
-  List.filled_by(choice.size, index => {
+  plans = List.filled_by(choice.size, index => {
     Offer { block, share_db } = choice[index]
     edges = Mapping.of(alone(wanted, bands[index]), block.shape) else panic("its menu offered it")
     Plan { edges, order: block.order, ripple_db: share_db + spare_db }
   })
+
+  spec blocks = plans.map(it => it.block())
+  prove every i in 0..choice.size {
+    blocks[i] == choice[i].block and is_offered(choice[i], wanted, bands[i])
+  }
+
+  prove identical(offers(blocks, wanted, bands), choice)
+  prove every other: List<Block> {
+    if other.size == bands.size {
+      poles_of(offers(other, wanted, bands)) == other.sum(block => block.poles())
+    }
+  }
+
+  plans
 }
 
 // Returns every block within the limit that could reject the group.
 fn menu(wanted: Requirements, group: Band) -> List<Offer> {
-  var offers = List<Offer>()
-  for edges in choices(alone(wanted, group)) {
-    for order in 1..wanted.max_order + 1 {
-      block = Block { shape: edges.shape, order }
-      offers.push(Offer { block, share_db: least_ripple_db(wanted, edges, order) })
-    }
+  claim every offer in result { is_offered(offer, wanted, group) }
+  claim every block: Block {
+    if is_allowed(block, wanted, group) { is_on(result, offer_of(block, wanted, group)) }
   }
 
-  offers
+  choices(alone(wanted, group)).flat_map(edges => List.filled_by(wanted.max_order, index => Offer {
+    block: Block { shape: edges.shape, order: index + 1 },
+    share_db: least_ripple_db(wanted, edges, index + 1),
+  }))
 }
 
 fn refusal(wanted: Requirements, bands: [Band]) -> OrderTooHigh {
+  proved require identical(bands, groups(wanted)) and not bands.is_empty()
+  claim is_fair_to_groups(result, wanted)
+
   max_order = wanted.max_order
   highest_refused = max_order + (Int.max_value() - max_order).partition_point(extra => {
     limit = max_order + extra + 1
@@ -50,4 +81,49 @@ fn refusal(wanted: Requirements, bands: [Band]) -> OrderTooHigh {
 fn least_share_db(wanted: Requirements, group: Band, limit: Int) -> F64 {
   shares = choices(alone(wanted, group)).map(edges => least_ripple_db(wanted, edges, limit))
   shares.min() else panic("a shape fits any one group")
+}
+
+// The claims about a chain of blocks are written in terms of these definitions.
+
+// There's a block for each group, and their shares add up to no more than the ripple.
+pub spec fn fits(blocks: [Block], wanted: Requirements) -> Bool {
+  bands = groups(wanted)
+  blocks.size == bands.size
+    and (every i in 0..blocks.size { is_allowed(blocks[i], wanted, bands[i]) })
+    and shares_of(offers(blocks, wanted, bands)) <= wanted.ripple_db
+}
+
+// They have fewer poles than the others, or as many and shares that add up to no more.
+pub spec fn is_no_dearer(blocks: [Block], others: [Block], wanted: Requirements) -> Bool {
+  (poles, rival) = (blocks.sum(block => block.poles()), others.sum(block => block.poles()))
+  poles < rival
+    or poles == rival
+      and shares_of(offers(blocks, wanted, groups(wanted)))
+        <= shares_of(offers(others, wanted, groups(wanted)))
+}
+
+// The refusal names the caller's own limit, a higher one if any, and one of her groups.
+pub spec fn is_fair_to_groups(refused: OrderTooHigh, wanted: Requirements) -> Bool {
+  refused.max_order == wanted.max_order
+    and (if refused.needed is some(limit) { limit > wanted.max_order })
+    and refused.group is some(named)
+    and any group in groups(wanted) { identical(group, named) }
+}
+
+spec fn is_allowed(block: Block, wanted: Requirements, group: Band) -> Bool {
+  block.order <= wanted.max_order and Mapping.of(alone(wanted, group), block.shape) is not none
+}
+
+spec fn is_offered(offer: Offer, wanted: Requirements, group: Band) -> Bool {
+  is_allowed(offer.block, wanted, group) and identical(offer, offer_of(offer.block, wanted, group))
+}
+
+spec fn offers(blocks: [Block], wanted: Requirements, bands: [Band]) -> [Offer] {
+  range_list(0, min(blocks.size, bands.size)).map(i => offer_of(blocks[i], wanted, bands[i]))
+}
+
+spec fn offer_of(block: Block, wanted: Requirements, group: Band) -> Offer {
+  edges = Mapping.of(alone(wanted, group), block.shape)
+    else return Offer { block, share_db: F64.infinity() }
+  Offer { block, share_db: least_ripple_db(wanted, edges, block.order) }
 }

@@ -8,37 +8,98 @@
 import ./block { Block }
 
 // A block, and the least ripple that it needs.
-pub data Offer { block: Block, share_db: F64 }
+pub data Offer { block: Block, share_db: F64 where it >= 0.0 }
 
 // Returns the choice with the fewest poles whose shares fit in the ripple, and among those, the one
 // whose shares add up to least. Returns none if no choice fits.
 pub fn cheapest(menus: [List<Offer>], ripple_db: F64) -> List<Offer>? {
+  proved require ripple_db < F64.infinity()
+  claim if result is some(choice) { is_choice(choice, menus) and shares_of(choice) <= ripple_db }
+  claim every other: List<Offer> {
+    if is_choice(other, menus) and shares_of(other) <= ripple_db {
+      result is some(choice) and is_no_worse(choice, other)
+    }
+  }
+
   flattest = try least_shares(menus)
   if not (total_db(flattest) <= ripple_db) { return none }
 
   // The first `count` groups need `least[poles][count]`, if they may have that many poles.
   var least = List<List<F64>>()
   for poles in 0..flattest.sum(offer => offer.block.poles()) {
-    least.push(next_row(least, menus))
+    invariant least.size == poles and is_table(least, menus)
+    invariant every other: List<Offer> {
+      if is_choice(other, menus) and shares_of(other) <= ripple_db { poles_of(other) >= poles }
+    }
+
+    row = next_row(least, menus)
+    proof can_grow(least, menus, row)
+    least.push(row)
+    prove every other: List<Offer> {
+      if is_choice(other, menus) and poles_of(other) <= poles {
+        least[poles][menus.size] <= shares_of(other)
+      }
+    } by {
+      is_bound(least, menus, other, poles)
+    }
+
     if least[poles][menus.size] <= ripple_db { return trace_back(least, menus, poles) }
   }
 
   flattest
 }
 
-pub fn total_db(choice: [Offer]) -> F64 { choice.sum(offer => offer.share_db) }
+pub fn total_db(choice: [Offer]) -> F64 {
+  claim result == shares_of(choice)
+
+  var total = 0.0
+  for index, offer in choice {
+    invariant total == shares_of(choice[..index])
+
+    total += offer.share_db
+  }
+
+  total
+}
 
 // Returns the choice that needs the least ripple, however many poles it has.
 fn least_shares(menus: [List<Offer>]) -> List<Offer>? {
+  claim if result is some(choice) { is_choice(choice, menus) }
+  claim every other: List<Offer> {
+    if is_choice(other, menus) {
+      result is some(choice) and shares_of(choice) <= shares_of(other)
+    }
+  }
+
   var choice = List<Offer>()
-  for menu in menus { choice.push(try menu.min_by(offer => offer.share_db)) }
+  for group, menu in menus {
+    invariant choice.size == group and is_start(choice, menus)
+    invariant every i in 0..group {
+      every offer in menus[i] { choice[i].share_db <= offer.share_db }
+    }
+
+    choice.push(try menu.min_by(offer => offer.share_db))
+  }
+
+  prove every other: List<Offer> {
+    if is_choice(other, menus) { shares_of(choice) <= shares_of(other) }
+  } by {
+    adds_up_to_less(choice, other)
+  }
+
   choice
 }
 
 fn next_row(least: [List<F64>], menus: [List<Offer>]) -> List<F64> {
+  proved require is_table(least, menus), every menu in menus { not menu.is_empty() }
+  claim is_row(result, least, menus, least.size)
+
   poles = least.size
   var row: List<F64> = [0.0]
   for group, menu in menus {
+    invariant row.size == group + 1 and identical(row[0], 0.0)
+    invariant every i in 0..group { is_least(row[i + 1], least, i, poles, menus[i]) }
+
     row.push(needed_with(least, group, poles, best_offer(least, group, poles, menu)))
   }
 
@@ -48,22 +109,174 @@ fn next_row(least: [List<F64>], menus: [List<Offer>]) -> List<F64> {
 // Returns the ripple that a group and those before it need, if they may have this many poles and it
 // takes this offer.
 fn needed_with(least: [List<F64>], group: Size, poles: Size, offer: Offer) -> F64 {
+  proved require can_look_up(least, group, poles)
+  claim result >= 0.0 and result == needed(least, group, poles, offer)
+
   left = poles - offer.block.poles()
   if left < 0 { F64.infinity() } else { least[left][group] + offer.share_db }
 }
 
 fn best_offer(least: [List<F64>], group: Size, poles: Size, menu: [Offer]) -> Offer {
+  proved require can_look_up(least, group, poles)
+  claim is_on(menu, result)
+  claim every offer in menu {
+    needed(least, group, poles, result) <= needed(least, group, poles, offer)
+  }
+
   menu.min_by(offer => needed_with(least, group, poles, offer)) else panic("a menu isn't empty")
 }
 
-// Returns the choice that `least[poles]` ends with the total of.
+// Returns the choice that needs just what the table says that all of the groups do.
 fn trace_back(least: [List<F64>], menus: [List<Offer>], poles: Size) -> List<Offer> {
+  proved require is_table(least, menus) and poles < least.size
+  proved require least[poles][menus.size] < F64.infinity()
+  claim is_choice(result, menus)
+  claim poles_of(result) <= poles and shares_of(result) <= least[poles][menus.size]
+
   var choice = List<Offer>(), left = poles
   for group in reverse 0..menus.size {
+    invariant choice.size == menus.size - group
+    invariant every i in 0..choice.size { is_on(menus[group + i], choice[i]) }
+    invariant 0 <= left <= poles and poles_of(choice) == poles - left
+    invariant least[left][group] < F64.infinity()
+    invariant added_to(least[left][group], choice) == least[poles][menus.size]
+
     offer = best_offer(least, group, left, menus[group])
+    prove is_least(least[left][group + 1], least, group, left, menus[group])
+    prove needed(least, group, left, offer) == least[left][group + 1]
+    proof adds_first(
+      least[left - offer.block.poles()][group],
+      offer,
+      choice,
+      least[left][group + 1],
+    )
     choice.insert(0, offer)
     left -= offer.block.poles()
   }
 
   choice
+}
+
+// The claims about choices are written in terms of these definitions.
+
+pub spec fn is_choice(choice: [Offer], menus: [List<Offer>]) -> Bool {
+  choice.size == menus.size and is_start(choice, menus)
+}
+
+spec fn is_start(choice: [Offer], menus: [List<Offer>]) -> Bool {
+  choice.size <= menus.size and every i in 0..choice.size { is_on(menus[i], choice[i]) }
+}
+
+pub spec fn is_on(menu: [Offer], offer: Offer) -> Bool {
+  any listed in menu { identical(listed, offer) }
+}
+
+pub spec fn poles_of(choice: [Offer]) -> Int { choice.sum(offer => offer.block.poles()) }
+
+// Floats round, so it matters that they're added from first to last.
+pub spec fn shares_of(choice: [Offer]) -> F64 { added_to(0.0, choice) }
+
+spec fn added_to(start: F64, choice: [Offer]) -> F64 {
+  claim if start >= 0.0 { result >= 0.0 }
+
+  last = choice.last() else return start
+  added_to(start, choice[..choice.size - 1]) + last.share_db
+}
+
+pub spec fn is_no_worse(choice: [Offer], other: [Offer]) -> Bool {
+  poles_of(choice) < poles_of(other)
+    or poles_of(choice) == poles_of(other) and shares_of(choice) <= shares_of(other)
+}
+
+spec fn is_table(least: [List<F64>], menus: [List<Offer>]) -> Bool {
+  every poles in 0..least.size { is_row(least[poles], least, menus, poles) }
+}
+
+spec fn is_row(row: [F64], least: [List<F64>], menus: [List<Offer>], poles: Int) -> Bool {
+  row.size == menus.size + 1
+    and identical(row[0], 0.0)
+    and every group in 0..menus.size { is_least(row[group + 1], least, group, poles, menus[group]) }
+}
+
+spec fn is_least(total: F64, least: [List<F64>], group: Int, poles: Int, menu: [Offer]) -> Bool {
+  total >= 0.0
+    and (every offer in menu { total <= needed(least, group, poles, offer) })
+    and any offer in menu { total == needed(least, group, poles, offer) }
+}
+
+spec fn needed(least: [List<F64>], group: Int, poles: Int, offer: Offer) -> F64 {
+  left = poles - offer.block.poles()
+  if 0 <= left < least.size and 0 <= group < least[left].size {
+    least[left][group] + offer.share_db
+  } else {
+    F64.infinity()
+  }
+}
+
+spec fn can_look_up(least: [List<F64>], group: Int, poles: Int) -> Bool {
+  group >= 0
+    and poles <= least.size
+    and every row in least { group < row.size and row[group] >= 0.0 }
+}
+
+proof fn can_grow(least: [List<F64>], menus: [List<Offer>], row: List<F64>) {
+  require is_table(least, menus), is_row(row, least, menus, least.size)
+  claim is_table(least + [row], menus)
+}
+
+proof fn is_bound(least: [List<F64>], menus: [List<Offer>], start: [Offer], poles: Int) {
+  require is_table(least, menus), is_start(start, menus), 0 <= poles < least.size
+  require poles_of(start) <= poles
+  decreases start.size
+  claim 0.0 <= least[poles][start.size] <= shares_of(start)
+
+  prove is_row(least[poles], least, menus, poles)
+
+  if start.last() is some(last) {
+    (group, left) = (start.size - 1, poles - last.block.poles())
+    prove poles_of(start[..group]) == poles_of(start) - last.block.poles()
+    is_bound(least, menus, start[..group], left)
+    prove is_least(least[poles][group + 1], least, group, poles, menus[group])
+    prove is_on(menus[group], last)
+    prove least[poles][group + 1] <= least[left][group] + last.share_db
+    rounding_keeps_order(
+      least[left][group],
+      shares_of(start[..group]),
+      last.share_db,
+      last.share_db,
+    )
+  }
+}
+
+proof fn adds_up_to_less(less: [Offer], more: [Offer]) {
+  require less.size == more.size, every i in 0..less.size { less[i].share_db <= more[i].share_db }
+  decreases less.size
+  claim shares_of(less) <= shares_of(more)
+
+  if not less.is_empty() {
+    last = less.size - 1
+    adds_up_to_less(less[..last], more[..last])
+    rounding_keeps_order(
+      shares_of(less[..last]),
+      shares_of(more[..last]),
+      less[last].share_db,
+      more[last].share_db,
+    )
+  }
+}
+
+proof fn adds_first(start: F64, first: Offer, rest: [Offer], sum: F64) {
+  require start >= 0.0, sum == start + first.share_db
+  decreases rest.size
+  claim added_to(start, [first] + rest) == added_to(sum, rest)
+
+  if not rest.is_empty() { adds_first(start, first, rest[..rest.size - 1], sum) }
+}
+
+proof fn rounding_keeps_order(a: F64, more_than_a: F64, b: F64, more_than_b: F64) {
+  require 0.0 <= a <= more_than_a, 0.0 <= b <= more_than_b
+  claim a + b <= more_than_a + more_than_b
+
+  prove a + b <= more_than_a + b
+  prove more_than_a + b <= more_than_a + more_than_b
 }

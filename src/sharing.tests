@@ -4,7 +4,7 @@ fn low_pass(order: Int, share_db: F64) -> Offer {
   Offer { block: Block { shape: :low_pass, order }, share_db }
 }
 
-fn poles_of(choice: [Offer]) -> Int { choice.sum(offer => offer.block.poles()) }
+fn pole_count(choice: [Offer]) -> Int { choice.sum(offer => offer.block.poles()) }
 
 // Adding poles one by one where they help most would end with orders 1 and 4.
 test "a block gets a pole that hardly helps, if the next one helps a lot" {
@@ -35,12 +35,12 @@ test "the choice is the best that trying every one finds" (drawn: [[Drawn; 4]; 4
   }
 
   fitting = all.filter(choice => total_db(choice) <= ripple_db)
-  best = fitting.min_by(choice => (poles_of(choice), total_db(choice))) else {
+  best = fitting.min_by(choice => (pole_count(choice), total_db(choice))) else {
     expect cheapest(menus, ripple_db) is none
     return
   }
 
   expect cheapest(menus, ripple_db) is some(choice)
     and fitting.has(choice)
-    and (poles_of(choice), total_db(choice)) == (poles_of(best), total_db(best))
+    and (pole_count(choice), total_db(choice)) == (pole_count(best), total_db(best))
 }
