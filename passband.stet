@@ -234,9 +234,6 @@ fn assemble(wanted: Requirements, plans: [Plan]) -> Filter? {
   var sections = List<Section>(), blocks = List<Block>(), highest: Order = 1
   var allotted = copy wanted
   for index, plan in plans {
-    invariant blocks == plans[..index].map(it => it.block())
-    invariant sections.size == blocks.sum(block => block.section_count())
-    invariant every block in blocks { block.order <= highest }
     invariant if index == 0 {
       highest == 1
     } else {

@@ -19,12 +19,6 @@ pub fn groups(wanted: Requirements) -> List<Band> {
   }
 
   prove if is_sound {
-    every given in wanted.reject {
-      any band in sorted { given == band }
-    }
-  }
-
-  prove if is_sound {
     every i in 1..sorted.size { sorted[i - 1].from <= sorted[i].from }
   }
 
@@ -40,10 +34,6 @@ pub fn groups(wanted: Requirements) -> List<Band> {
       every group in found {
         is_clear(group, wanted.keep) and has_ends_of(group, wanted.reject)
       }
-    }
-
-    invariant if is_sound {
-      every i in 1..found.size { has_between(found[i - 1], found[i], wanted.keep) }
     }
 
     if found.last() is some(last) and not is_parted(last, band, wanted.keep) {

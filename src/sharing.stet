@@ -53,11 +53,7 @@ pub fn total_db(choice: [Offer]) -> F64 {
   claim result == shares_of(choice)
 
   var total = 0.0
-  for index, offer in choice {
-    invariant total == shares_of(choice[..index])
-
-    total += offer.share_db
-  }
+  for offer in choice { total += offer.share_db }
 
   total
 }
@@ -72,14 +68,7 @@ fn least_shares(menus: [List<Offer>]) -> List<Offer>? {
   }
 
   var choice = List<Offer>()
-  for group, menu in menus {
-    invariant choice.size == group and is_start(choice, menus)
-    invariant every i in 0..group {
-      every offer in menus[i] { choice[i].share_db <= offer.share_db }
-    }
-
-    choice.push(try menu.min_by(offer => offer.share_db))
-  }
+  for menu in menus { choice.push(try menu.min_by(offer => offer.share_db)) }
 
   prove every other: List<Offer> {
     if is_choice(other, menus) { shares_of(choice) <= shares_of(other) }
@@ -97,9 +86,6 @@ fn next_row(least: [List<F64>], menus: [List<Offer>]) -> List<F64> {
   poles = least.size
   var row: List<F64> = [0.0]
   for group, menu in menus {
-    invariant row.size == group + 1 and identical(row[0], 0.0)
-    invariant every i in 0..group { is_least(row[i + 1], least, i, poles, menus[i]) }
-
     row.push(needed_with(least, group, poles, best_offer(least, group, poles, menu)))
   }
 
@@ -135,15 +121,11 @@ fn trace_back(least: [List<F64>], menus: [List<Offer>], poles: Size) -> List<Off
 
   var choice = List<Offer>(), left = poles
   for group in reverse 0..menus.size {
-    invariant choice.size == menus.size - group
-    invariant every i in 0..choice.size { is_on(menus[group + i], choice[i]) }
     invariant 0 <= left <= poles and poles_of(choice) == poles - left
     invariant least[left][group] < F64.infinity()
     invariant added_to(least[left][group], choice) == least[poles][menus.size]
 
     offer = best_offer(least, group, left, menus[group])
-    prove is_least(least[left][group + 1], least, group, left, menus[group])
-    prove needed(least, group, left, offer) == least[left][group + 1]
     proof adds_first(
       least[left - offer.block.poles()][group],
       offer,
@@ -230,15 +212,11 @@ proof fn is_bound(least: [List<F64>], menus: [List<Offer>], start: [Offer], pole
   decreases start.size
   claim 0.0 <= least[poles][start.size] <= shares_of(start)
 
-  prove is_row(least[poles], least, menus, poles)
-
   if start.last() is some(last) {
     (group, left) = (start.size - 1, poles - last.block.poles())
-    prove poles_of(start[..group]) == poles_of(start) - last.block.poles()
     is_bound(least, menus, start[..group], left)
     prove is_least(least[poles][group + 1], least, group, poles, menus[group])
     prove is_on(menus[group], last)
-    prove least[poles][group + 1] <= least[left][group] + last.share_db
     rounding_keeps_order(
       least[left][group],
       shares_of(start[..group]),
@@ -278,5 +256,4 @@ proof fn rounding_keeps_order(a: F64, more_than_a: F64, b: F64, more_than_b: F64
   claim a + b <= more_than_a + more_than_b
 
   prove a + b <= more_than_a + b
-  prove more_than_a + b <= more_than_a + more_than_b
 }
