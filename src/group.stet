@@ -7,30 +7,32 @@ pub fn groups(wanted: Requirements) -> List<Band> {
   claim if is_valid(wanted) { are_groups(result, wanted.reject, wanted.keep) }
 
   sorted = wanted.reject.sorted_by(band => band.from)
-  spec is_sound = is_valid(wanted)
-  prove if is_sound {
+  prove if is_valid(wanted) {
     every band in wanted.reject { is_clear(band, wanted.keep) }
   }
 
-  prove if is_sound {
+  prove if is_valid(wanted) {
     every band in sorted {
       is_clear(band, wanted.keep) and any given in wanted.reject { given == band }
     }
   }
 
-  prove if is_sound {
+  prove if is_valid(wanted) {
     every i in 1..sorted.size { sorted[i - 1].from <= sorted[i].from }
   }
 
   var found = List<Band>()
   for index, band in sorted {
     invariant found.is_empty() == (index == 0)
-    invariant if is_sound and index > 0 { found[found.size - 1].from <= sorted[index - 1].from }
-    invariant if is_sound {
+    invariant if is_valid(wanted) and index > 0 {
+      found[found.size - 1].from <= sorted[index - 1].from
+    }
+
+    invariant if is_valid(wanted) {
       every i in 0..index { is_covered(sorted[i], found) }
     }
 
-    invariant if is_sound {
+    invariant if is_valid(wanted) {
       every group in found {
         is_clear(group, wanted.keep) and has_ends_of(group, wanted.reject)
       }
