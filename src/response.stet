@@ -42,7 +42,22 @@ pub fn measure(sections: [Section], wanted: Requirements, plans: [Plan]) -> Resp
 
   // Several blocks move each other's peaks off the grid, by far more than rounding does.
   if plans.size == 1 and first.has_room(wanted) { return first }
-  measure_at(sections, wanted, grid + moved_peaks(sections, wanted, first.points))
+
+  peaks = moved_peaks(sections, wanted, first.points).map(hz => point_at(sections, wanted, hz))
+  summarize(merged(first.points, peaks), wanted)
+}
+
+// Returns the points in order, with one for each frequency.
+fn merged(points: [Point], more: [Point]) -> List<Point> {
+  claim every point in result {
+    any given in points + more { identical(point, given) }
+  }
+
+  claim every point in points { has_point(result, point.hz) }
+
+  var all = (copy points + copy more).sorted_by(point => point.hz)
+  all.dedup_by(point => point.hz)
+  all
 }
 
 fn measure_at(sections: [Section], wanted: Requirements, grid: [F64]) -> Response {
