@@ -45,11 +45,44 @@ demo/main.stet is a longer program, which compares the two timings and prints th
 | `reduction_db` | The least that a rejected frequency must lose. Each 20 dB divides it by ten. |
 | `family` | `:butterworth`, the default, is smooth. `:chebyshev_1` and `:chebyshev_2` need a lower order, and ripple in the keep bands and the reject bands respectively. |
 | `timing` | `:forward`, the default, delays the recording. `:zero_delay` runs forward and backward, so that nothing moves in time. The ripple and the reduction describe the result either way. |
-| `max_order` | The order limit, from 1 to 100. The default is 32. |
+| `max_order` | The limit on each block's order, from 1 to 100. The default is 32. |
 
 From low frequencies to high, keep then reject makes a low-pass, and reject then keep a high-pass. Reject, keep, reject makes a band-pass, and keep, reject, keep a band-stop. So to remove only the hum, keep `[Band.below(45.0), Band.above(55.0)]` and reject `[Band.between(49.0, 51.0)]`.
 
 If your bands stop short of 0 Hz or of half the sample rate, a band-pass or a band-stop may do the same job with fewer poles, and then you get that. So state every band that you care about: `Band.above(49.0)` rejects everything from 49 Hz up, and `Band.between(49.0, 51.0)` may let 60 Hz through.
+
+## Blocks
+Your bands may alternate any number of times. This takes the drift, the hum and the hiss out of an ECG in one call:
+
+```stet
+fn clean_ecg(recording: [F64]) -> List<F64> {
+  wanted = Requirements {
+    sample_rate: 500.0,
+    keep: [Band.between(0.7, 45.0), Band.between(55.0, 100.0)],
+    reject: [Band.below(0.1), Band.between(49.0, 51.0), Band.above(150.0)],  // Drift, hum and hiss.
+    ripple_db: 0.5,
+    reduction_db: 40.0,
+    timing: :zero_delay,
+  }
+
+  cleaned = passband.clean(wanted, recording)
+
+  // several_blocks, 15 poles
+  Console.print("{cleaned.filter.shape}, {cleaned.filter.poles()} poles")
+  for block in cleaned.filter.blocks {
+    Console.print("{block.shape} {block.order}")  // high_pass 3, band_stop 3 and low_pass 6
+  }
+
+  settled = cleaned.settled_part()
+  copy cleaned.samples[settled.start..settled.end]
+}
+```
+
+Reject bands with no keep band between them are one *group*. If your bands alternate more than twice, the filter is a chain of *blocks*, one for each group, from low frequencies to high. A block has one of the four shapes above. It keeps all of your keep bands, and rejects its own group by your whole reduction. The chain is one filter, whose sections, response, gain and settled part are those of the whole.
+
+The blocks' ripples add up, so they have to share yours. A block's *share* is the least ripple for which the design formula allows its shape and order. Of all the choices whose shares fit in your ripple, you get the one with the fewest poles, and among those, the one whose shares add up to least. The ECG's add up to 0.469 dB, and even thirds would have cost another pole.
+
+Bands that alternate once or twice always get one block, even where two would have fewer poles.
 
 ## Calls
 | Call | What it returns |
@@ -60,7 +93,9 @@ If your bands stop short of 0 Hz or of half the sample rate, a band-pass or a ba
 | `filter.apply(recording)` | The cleaned samples. Each call starts afresh, so pass a whole recording. |
 | `filter.settled_part(size)` | The settled part of any recording of that many samples. |
 | `filter.settling_count` | How many samples are unsettled at the start, and with zero delay, at the end too. |
-| `filter.shape`, `filter.order` | What was chosen. A band-pass or band-stop has twice `order` poles. |
+| `filter.shape`, `filter.order` | What was chosen. For a chain, the `Shape` is `:several_blocks`, and the order is the highest of theirs. |
+| `filter.blocks` | Each block's `shape`, which is a `BlockShape`, and its `order`. A filter of a plain shape is its own one block. |
+| `filter.poles()` | How many poles the sections have. A band-pass or band-stop has two for each order. |
 | `filter.sections` | The chain, each with `b0`, `b1`, `b2`, `a1` and `a2` (`a0` is 1). For zero delay, this is one of the two passes. |
 | `filter.response` | The measured `ripple_db` and `reduction_db`, and `points` to plot, each with `hz` and `gain_db`. |
 | `filter.gain_db(hz)` | The gain at one frequency. It's minus infinity where nothing gets through. |
@@ -72,7 +107,7 @@ To be exact, take a long recording whose samples all lie within A of some level,
 - the part of a tone that your reduction leaves, 10^(-`reduction_db`/20)
 - the part that your ripple may take away, 1 - 10^(-`ripple_db`/20)
 
-So 0.1 dB and 60 dB allow 0.0001. The count errs on the safe side. It measured about a fifth more than the least that would do, and up to about double for the loosest figures.
+So 0.1 dB and 60 dB allow 0.0001. The count errs on the safe side. It measured about a fifth more than the least that would do, and up to about double for the loosest figures. With dozens of blocks or more, it measured from a third more to nearly triple.
 
 A recording that's too short isn't refused, and you still get all of its samples. Its settled part `is_empty()`, and slicing by it gives no samples.
 
@@ -82,8 +117,7 @@ Each prints as a message, such as "the keep band 0 to 40 Hz overlaps the reject 
 | `DesignError` | Why |
 |-|-|
 | `overlap` | A keep band and a reject band share a frequency, even just an end. It holds both bands. |
-| `order_too_high` | The order of every shape that fits would be over `max_order`. It holds the lowest that's `needed`. |
-| `too_many_transitions` | The bands alternate more than twice. Apply several filters in turn. |
+| `order_too_high` | No shape, or no choice of blocks, will do within `max_order`. It holds the lowest limit that's `needed`. With several blocks, it also holds the `group` to loosen: the one that needs the greatest share at your limit, as a band from its lowest frequency to its highest. |
 | `beyond_precision` | Rounding would make the filter unstable, make it miss the requirements, or hide whether it meets them. That takes a tiny ripple, or an edge extremely near another, 0 Hz or half the sample rate. |
 | `bad_band`, `band_too_high` | A band must have some width, and lie between 0 Hz and half the sample rate. |
 | `bad_sample_rate`, `bad_ripple`, `bad_reduction` | Each must be finite and above 0. The reduction must be above the ripple, and at most 300 dB. |
@@ -95,6 +129,7 @@ A `RecordingError` is `not_finite`, with the index of the first NaN or infinity,
 - **The ends are a guess,** for `settling_count` samples. A forward run assumes that the first sample had always been there. Zero delay continues the recording by turning it about each end sample, so a low-pass leaves those two samples with their noise.
 - **Rounding adds a little noise,** which the response doesn't show. At moderate orders, it measured about 300 dB below the input with edges at a thousandth of the sample rate, and 280 dB at a hundred-thousandth. It's more at the highest orders. A reduction beyond the noise isn't delivered in full.
 - **Speed.** Ten million samples took about 0.25 s at order 9, and 1.9 s at order 91, for each pass. Zero delay takes up to about six times as long if the filter is slow to settle for the recording's length.
+- **The time to design a chain** grows with the square of its poles. Forty harmonics with 306 poles took 0.04 s, and 479 with 4,358 poles took 5 s.
 
 ## What's proved, checked and tested
 **Proved,** given what the standard library claims of itself:
@@ -103,11 +138,13 @@ A `RecordingError` is `not_finite`, with the index of the first NaN or infinity,
 - A recording gets `not_finite` exactly when it holds a NaN or an infinity, and the index is that of the first. It gets `overflow` only if filtering it gave such a sample, and an empty one is never refused. That ordinary recordings don't overflow is only tested.
 - `clean` returns and refuses just what `design` and then `apply` do, so everything here holds for it too.
 - No filter is returned if a keep band and a reject band share a frequency. If the sample rate and each band are valid, the refusal is `overlap`, and the two bands that it names do share one.
-- Requirements with mistakes are refused for the first, in the order that NOTES.md gives. Valid ones can only get `too_many_transitions`, `order_too_high` or `beyond_precision`. They get the last only if no shape gave a filter. When a shape does is only tested.
-- The shape fits where the bands lie, and valid requirements get `too_many_transitions` exactly when they alternate more than twice.
-- The order is the lowest whole number that reaches the design formula's value for that shape, less a billionth for rounding. Valid requirements that fit a shape get `order_too_high` exactly when that's over `max_order` for every shape that fits. The refusal holds your own limit, and any order that it names is higher and would be enough. The formula itself, and the band edges that go into it, are only tested.
-- Every shape that fits is tried, and none that gave a filter had fewer poles than the one that you get. The count of poles for each shape, and how a tie is settled, are only tested.
-- A filter holds the requirements that you gave, and has as many sections as its order and shape call for. Their coefficients are only tested.
+- Requirements with mistakes are refused for the first, in the order that NOTES.md gives. Valid ones can only get `order_too_high` or `beyond_precision`.
+- The shape is `:several_blocks` exactly when the bands alternate more than twice.
+- For bands that alternate once or twice, there's one block, whose shape fits where they lie. Its order is the lowest whole number that reaches the design formula's value for that shape, less a billionth for rounding. Valid requirements that fit a shape get `order_too_high` exactly when that's over `max_order` for every shape that fits. The refusal holds your own limit, and any order that it names is higher and would be enough. The formula itself, and the band edges that go into it, are only tested.
+- Every shape that fits is tried, and none that gave a filter had fewer poles than the one that you get. So such bands get `beyond_precision` only if no shape gave a filter. When a shape does, the count of poles for each shape, and how a tie is settled are only tested.
+- For bands that alternate more often, there's one block for each group, from low to high, and each is within your limit. Their shares fit in your ripple. No other choice within your limit that fits has fewer poles, or as many and shares that add up to less. The formula for a share, and the band edges that go into it, are only tested.
+- Such bands, if the requirements are valid, get `order_too_high` exactly when no choice fits. The refusal holds your own limit and one of your groups, and any limit that it names is higher. That it's the lowest that would do, and that the group needs the greatest share, are only tested.
+- A filter holds the requirements that you gave, and has as many sections as its blocks call for. Its order is the highest of theirs. The coefficients are only tested.
 - The response is that of the filter's own sections. Each point's gain is what `gain_db` gives there, both ends of every band are among the points, and no point in a band is worse than the response's two figures. The arithmetic of `gain_db` is only tested.
 
 **Checked on every call,** with a proof that nothing is returned unchecked:
@@ -117,10 +154,11 @@ A `RecordingError` is `not_finite`, with the index of the first NaN or infinity,
 
 **Only tested:**
 - The orders match well-known values, every order up to 100 can be had, and a separate search finds that one less wouldn't do. Leaving out a band doesn't cost more poles.
-- The gain meets the requirements all across each band, also when it's worked out from the coefficients without the package's help. It follows the curve of the family that was asked for.
-- The measuring finds a peak that rounding has moved, and `beyond_precision` isn't given for ordinary requirements.
+- A chain's poles, its shares' total and its refusal match a plain model, which searches for each block's best center.
+- The gain meets the requirements all across each band, with one block or many, also when it's worked out from the coefficients without the package's help. It follows the curve of the family that was asked for.
+- The measuring finds a peak that rounding or another block has moved, and `beyond_precision` isn't given for ordinary requirements.
 - A forward run follows the sections' equations. Tones come out as loud as the response says, and the right way up.
 - Zero delay shifts nothing, in long and short recordings. Its samples match a plain model that has no passes and no padding, however slow the filter is, and it removes an offset and a drift if 0 Hz is rejected.
 - Rounding noise stays small at the highest orders, and with edges near 0 Hz or half the sample rate.
 - A wild sample is forgotten once its ringing has died away, even if it's the first or the last.
-- Settled samples keep within the allowance, even in the recording that a plain model finds to be the worst, and under a third of the count wouldn't do. That's tried for every shape, family and timing, and at the highest orders. A filter that's too slow to run to its end is only compared with a quicker one, or with a known count.
+- Settled samples keep within the allowance, even in the recording that a plain model finds to be the worst, and under a third of the count wouldn't do. That's tried for every shape, family and timing, at the highest orders, and for chains of up to forty blocks. A filter that's too slow to run to its end is only compared with a quicker one, or with a known count.

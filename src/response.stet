@@ -116,8 +116,8 @@ fn Response.has_room(self, wanted: Requirements) -> Bool {
   @ripple_db <= 0.95 * wanted.ripple_db and @reduction_db >= wanted.reduction_db + 0.25
 }
 
-// Rounding the coefficients moves each peak and trough from where the design put it. This returns
-// the frequencies of those that aren't on the grid.
+// Rounding, and any other blocks, move each peak and trough from where the design put it. This
+// returns the frequencies of those that aren't on the grid.
 fn moved_peaks(sections: [Section], wanted: Requirements, grid: [Point]) -> List<F64> {
   var peaks = List<F64>()
   for index in 1..grid.size - 1 {
