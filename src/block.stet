@@ -17,6 +17,8 @@ pub fn Block.poles(self) -> Int { @order * @shape.poles_per_order }
 pub fn Plan.block(self) -> Block { Block { shape: @edges.shape, order: @order } }
 
 pub fn whole_shape(blocks: [Block]) -> Shape {
+  claim if blocks is [only] { result.name == only.shape.name } else { result is :several_blocks }
+
   [only] = blocks else return :several_blocks
   match only.shape {
     :low_pass => :low_pass
