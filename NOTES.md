@@ -1,7 +1,7 @@
 # Notes
 
 ## Open questions about the spec
-None.
+- Should a recording with no dropout at its ends get a wider settled part? A dropout at an end is bridged differently than if the recording had gone on, so rule 7 needs it left out. For now, room is left for the longest that's allowed, whether it's there or not, so that the settled part still depends on the filter and the size alone.
 
 ## Rules that must always hold
 1. However many bands I give, the frequencies that I keep change by no more than my ripple, and those that I reject fall by at least my reduction. A recording's unsettled ends are excepted.
@@ -13,6 +13,8 @@ None.
 7. In the settled part, it makes no difference beyond the allowance where I started or stopped recording.
 8. The settled part always lies inside my recording, and I still get back every sample.
 9. When there are several blocks, their shares fit in my ripple, and no other choice within my limit that fits has fewer poles.
+10. Bridging never changes a sample that I really recorded, so a recording without dropouts gives the same samples whatever length I allow.
+11. A dropout that's longer than I allowed is never bridged.
 
 ## Other rules
 - The order limit is the caller's `max_order`, which is 32 unless she sets it, and at most 100. It applies to each block, and not to their total.
@@ -26,13 +28,16 @@ None.
 - Among the choices of blocks with the fewest poles, the one whose shares add up to least wins. The ripple that they leave is split evenly among the blocks.
 - If rounding spoils the chosen blocks, they're refused, and no other choice is tried.
 - When no choice of blocks is within the limit, the refusal gives the lowest limit that would do, even if that's over 100. It names the group that needs the greatest share at the caller's limit, and the lowest of them if several tie.
-- The settling count depends on the filter alone. Going forward, that many samples at the start are unsettled, and with zero delay, that many at each end.
+- The settling count depends on the filter alone. It's the time that the sections take to settle, plus `max_dropout`. With zero delay, that many samples at each end are unsettled. Going forward, that many at the start are, and so are the last `max_dropout`.
 - The allowance is a tenth of the smaller of 10^(-reduction/20) and 1 - 10^(-ripple/20), for the figures that were asked for. It's multiplied by how far the samples stray from a level.
-- The settling count may be more than the least that would do, but shouldn't be over three times that. Beyond 10^16 samples, rounding blurs the poles, and it can be anything up to the greatest Int.
+- Before `max_dropout` is added, the settling count may be more than the least that would do, but shouldn't be over three times that. Beyond 10^16 samples, rounding blurs the poles, and it can be anything up to the greatest Int.
 - A recording that's too short to settle isn't refused. Its settled part is empty, and starts and ends at 0.
 - A whole order usually does better than was asked. What's spare in each block is shared between the ripple and the reduction, so the coefficients differ from those of tools that meet the ripple exactly.
 - If a single filter's shapes tie for the fewest poles, a low-pass or high-pass comes first, and then a band-pass. A shape that rounding spoils is passed over.
 - Keep bands may overlap each other, and so may reject bands.
 - If requirements have several mistakes, the first is reported: the sample rate, each keep band, each reject band, an overlap, an empty keep list, an empty reject list, the ripple, the reduction, and then the order.
 - An empty recording gives an empty result.
+- A dropout is a whole run of NaN samples. The longest to bridge is the caller's `max_dropout`, which is 0 unless she sets it, and has no upper limit. It doesn't change the filter's sections or response.
+- A bridge is the straight line between the real samples on either side, or at a recording's end, the value of the one that there is. The ripple and the reduction describe what the filter does to the bridged recording.
+- A recording is refused as `not_finite` for its earliest fault: an infinity, the first sample of a dropout that's too long, or index 0 if it has only NaN. A dropout that's short enough is no fault, even beside an infinity.
 - A section whose sums have faded below the smallest normal F64 is set to 0, so a recording on a scale near 1e-300 loses accuracy.
