@@ -38,6 +38,9 @@ pub const highest_order = 100
 
 pub type Order = Int where 1 <= it <= highest_order
 
+// A number of samples that were lost in a row.
+pub type DropoutLength = Int where it >= 0
+
 pub data Requirements {
   // Samples per second.
   sample_rate: F64,
