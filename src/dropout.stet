@@ -19,3 +19,29 @@ pub fn find_fault(recording: [F64], max_dropout: DropoutLength) -> Int? {
 
   if start == 0 and not recording.is_empty() { 0 } else { none }
 }
+
+// Returns the recording with a guess in place of each NaN. It must have no fault.
+pub fn bridged(recording: [F64]) -> List<F64> {
+  var samples = copy recording, start = 0
+  for end in 0..recording.size + 1 {
+    if end < recording.size and recording[end].is_nan() { continue }
+    for index in start..end { samples[index] = guess(recording, start, end, index) }
+    start = end + 1
+  }
+
+  samples
+}
+
+// Returns what stands in for one sample of the dropout `recording[start..end]`.
+fn guess(recording: [F64], start: Int, end: Int, index: Int) -> F64 {
+  if start == 0 { return recording[end] }
+  if end == recording.size { return recording[start - 1] }
+  on_line(recording[start - 1], recording[end], F64(index - start + 1) / F64(end - start + 1))
+}
+
+// Returns the point that's `part` of the way from one sample to another.
+fn on_line(from: F64, to: F64, part: F64) -> F64 {
+  // The first form keeps a level exactly, but its rise overflows between huge samples of each sign.
+  rise = to - from
+  if rise.is_finite() { from + rise * part } else { from * (1.0 - part) + to * part }
+}
