@@ -6,7 +6,8 @@ pub module
 must only panic explicitly
 
 import ./src/block { Plan, whole_shape }
-import ./src/chain { filtered, is_all_finite, is_first_bad }
+import ./src/chain { filtered, is_all_finite }
+import ./src/dropout { bridged, has_fault, is_first_fault }
 import ./src/mapping { Mapping, alternates_too_often, choices, has_shape }
 import ./src/order {
   balanced_losses, formula_order, is_enough, is_fair_refusal, is_lowest, lowest_order,
@@ -24,6 +25,7 @@ pub type Requirements = requirements.Requirements
 pub type Family = requirements.Family
 pub type Timing = requirements.Timing
 pub type Order = requirements.Order
+pub type DropoutLength = requirements.DropoutLength
 pub type DesignError = requirements.DesignError
 pub type Overlap = requirements.Overlap
 pub type OrderTooHigh = requirements.OrderTooHigh
@@ -295,22 +297,23 @@ pub fn Filter.settled_part(self, size: Size) -> SettledPart {
   SettledPart { start: @settling_count, end }
 }
 
-// Returns the cleaned recording. Each call starts afresh, so pass a whole recording, and not
-// pieces.
+// Returns the cleaned recording, after bridging any dropouts that the requirements allow. Each call
+// starts afresh, so pass a whole recording, and not pieces.
 pub fn Filter.apply(self, recording: [F64]) -> List<F64> fails RecordingError {
   claim if succeeds { result.size == recording.size and is_all_finite(result) }
   claim if succeeds {
-    identical(result, filtered(@sections, @requirements.timing, recording))
+    identical(result, filtered(@sections, @requirements.timing, bridged(recording)))
   }
 
-  // A recording is refused only for a sample that isn't finite, going in or coming out.
-  claim (fails :not_finite(_)) == not is_all_finite(recording)
-  claim if fails :not_finite(index) { is_first_bad(recording, index) }
+  // A recording is refused only for what can't be bridged, or a sample that isn't finite coming
+  // out.
+  claim (fails :not_finite(_)) == has_fault(recording, @requirements.max_dropout)
+  claim if fails :not_finite(index) { is_first_fault(recording, @requirements.max_dropout, index) }
   claim if fails :overflow {
-    not is_all_finite(filtered(@sections, @requirements.timing, recording))
+    not is_all_finite(filtered(@sections, @requirements.timing, bridged(recording)))
   }
 
   claim if recording.is_empty() { succeeds }
 
-  chain.apply(@sections, @requirements.timing, recording)
+  chain.apply(@sections, @requirements.timing, @requirements.max_dropout, recording)
 }

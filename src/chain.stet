@@ -1,6 +1,7 @@
 // Runs recordings through a chain of sections.
 
-import ./requirements { Timing }
+import ./dropout { bridged, find_fault, has_fault, is_first_fault }
+import ./requirements { DropoutLength, Timing }
 import ./running { Running }
 import ./section { Section }
 
@@ -19,18 +20,32 @@ pub RecordingError is Shown {
 const fade_interval = 64
 
 // Returns the cleaned recording, or refuses it.
-pub fn apply(sections: [Section], timing: Timing, recording: [F64]) -> List<F64>
-    fails RecordingError {
+pub fn apply(
+  sections: [Section],
+  timing: Timing,
+  max_dropout: DropoutLength,
+  recording: [F64],
+) -> List<F64> fails RecordingError {
   claim if succeeds { result.size == recording.size and is_all_finite(result) }
-  claim if succeeds { identical(result, filtered(sections, timing, recording)) }
-  claim (fails :not_finite(_)) == not is_all_finite(recording)
-  claim if fails :not_finite(index) { is_first_bad(recording, index) }
-  claim if fails :overflow { not is_all_finite(filtered(sections, timing, recording)) }
+  claim if succeeds {
+    identical(result, filtered(sections, timing, bridged(recording)))
+  }
 
-  // One such sample would spoil every sample after it.
-  if recording.find_where(x => not x.is_finite()) is some(index) { fail :not_finite(index) }
+  claim (fails :not_finite(_)) == has_fault(recording, max_dropout)
+  claim if fails :not_finite(index) { is_first_fault(recording, max_dropout, index) }
+  claim if fails :overflow {
+    not is_all_finite(filtered(sections, timing, bridged(recording)))
+  }
 
-  samples = filtered(sections, timing, recording)
+  // One sample that isn't finite would spoil every sample after it. Most recordings have none, and
+  // needn't be copied for bridging.
+  samples = if recording.all(x => x.is_finite()) {
+    filtered(sections, timing, recording)
+  } else {
+    if find_fault(recording, max_dropout) is some(index) { fail :not_finite(index) }
+    filtered(sections, timing, bridged(recording))
+  }
+
   if samples.any(x => not x.is_finite()) { fail :overflow }
   samples
 }
@@ -178,12 +193,8 @@ fn step(edit chain: [Running], index: Size, sample: F64) -> F64 {
   value
 }
 
-// The claims about refusals are written in terms of these definitions.
+// The claims about refusals are written in terms of this definition.
 
 pub spec fn is_all_finite(samples: [F64]) -> Bool {
   every x in samples { x.is_finite() }
-}
-
-pub spec fn is_first_bad(samples: [F64], index: Int) -> Bool {
-  0 <= index < samples.size and not samples[index].is_finite() and is_all_finite(samples[..index])
 }

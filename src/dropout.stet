@@ -20,8 +20,10 @@ pub fn find_fault(recording: [F64], max_dropout: DropoutLength) -> Int? {
   if start == 0 and not recording.is_empty() { 0 } else { none }
 }
 
-// Returns the recording with a guess in place of each NaN. It must have no fault.
+// Returns the recording with a guess in place of each NaN. That's only of use if it has no fault.
 pub fn bridged(recording: [F64]) -> List<F64> {
+  claim result.size == recording.size
+
   var samples = copy recording, start = 0
   for end in 0..recording.size + 1 {
     if end < recording.size and recording[end].is_nan() { continue }
@@ -44,4 +46,28 @@ fn on_line(from: F64, to: F64, part: F64) -> F64 {
   // The first form keeps a level exactly, but its rise overflows between huge samples of each sign.
   rise = to - from
   if rise.is_finite() { from + rise * part } else { from * (1.0 - part) + to * part }
+}
+
+// The claims about refusals are written in terms of these definitions.
+
+pub spec fn has_fault(recording: [F64], max_dropout: Int) -> Bool {
+  any index in 0..recording.size { is_fault(recording, max_dropout, index) }
+}
+
+pub spec fn is_first_fault(recording: [F64], max_dropout: Int, index: Int) -> Bool {
+  is_fault(recording, max_dropout, index)
+    and every earlier in 0..index { not is_fault(recording, max_dropout, earlier) }
+}
+
+// Says that there's an infinity here, or the start of too many NaN, or of nothing but NaN.
+spec fn is_fault(recording: [F64], max_dropout: Int, index: Int) -> Bool {
+  0 <= index < recording.size
+    and (recording[index].abs() == F64.infinity()
+      or is_lost(recording, index, index + max_dropout + 1)
+      or (index == 0 and is_lost(recording, 0, recording.size)))
+}
+
+// Says that `recording[start..end]` lies inside the recording, and is all NaN.
+pub spec fn is_lost(recording: [F64], start: Int, end: Int) -> Bool {
+  0 <= start and end <= recording.size and every index in start..end { recording[index].is_nan() }
 }

@@ -55,6 +55,8 @@ pub data Requirements {
   timing: Timing = :forward,
   // Requirements that need a higher order than this are refused.
   max_order: Order = 32,
+  // The longest run of NaN samples to bridge. A recording with a longer one is refused.
+  max_dropout: DropoutLength = 0,
 }
 
 pub type DesignError =

@@ -22,6 +22,17 @@ pub fn everyday(shape: BlockShape, family: Family) -> Requirements {
   with_edges(shape, family, [30.0, 60.0, 100.0, 150.0])
 }
 
+pub fn sway() -> Requirements {
+  Requirements {
+    sample_rate: 500.0,
+    keep: [Band.below(5.0)],
+    reject: [Band.above(20.0)],
+    ripple_db: 0.1,
+    reduction_db: 60.0,
+    timing: :zero_delay,
+  }
+}
+
 pub fn ecg() -> Requirements {
   Requirements {
     sample_rate: 500.0,

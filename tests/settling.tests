@@ -3,20 +3,9 @@ import passband {
   Band, Family, Filter, Requirements, SettledPart, BlockShape, Timing, clean, design,
 }
 import ./cases {
-  drawn_evenly, drawn_with_many_bands, ecg, everyday, harmonics, noise, steepest, with_edges,
+  drawn_evenly, drawn_with_many_bands, ecg, everyday, harmonics, noise, steepest, sway, with_edges,
 }
 import ./model { allowance, largest_difference }
-
-fn sway() -> Requirements {
-  Requirements {
-    sample_rate: 500.0,
-    keep: [Band.below(5.0)],
-    reject: [Band.above(20.0)],
-    ripple_db: 0.1,
-    reduction_db: 60.0,
-    timing: :zero_delay,
-  }
-}
 
 fn drift() -> Requirements {
   Requirements { ..sway(), keep: [Band.above(1.0)], reject: [Band.below(0.2)], reduction_db: 40.0 }

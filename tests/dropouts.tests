@@ -1,0 +1,69 @@
+// Recordings that have lost some samples, for the cases that the owner worked out.
+import math { tau }
+import passband { DropoutLength, RecordingError, Requirements, Timing, clean, design }
+import ./cases { ecg, sway }
+import ./model { largest_difference }
+
+const nan = F64.nan()
+const infinity = F64.infinity()
+
+fn allowing(max_dropout: DropoutLength) -> Requirements { Requirements { ..sway(), max_dropout } }
+
+fn sine(hz: F64, index: Int) -> F64 { (tau * hz * F64(index) / 500.0).sin() }
+
+test "a short dropout is bridged with either timing, in one call or two" {
+  wanted = Requirements { ..allowing(each(3, Int.max_value())), timing: each(Timing.all) }
+  recording = [1.0, 2.0, nan, nan, nan, 10.0, 7.0]
+  expected = clean(wanted, [1.0, 2.0, 4.0, 6.0, 8.0, 10.0, 7.0]).samples
+  expect clean(wanted, recording).samples == expected
+  expect design(wanted).apply(recording) == expected
+}
+
+test "a dropout that's longer than I allowed is refused, and I allow none unless I say so" {
+  recording = [1.0, 2.0, nan, nan, nan, 10.0, 7.0]
+  expect clean(each(allowing(2), sway()), recording) fails RecordingError.not_finite(2)
+  expect sway().max_dropout == 0
+}
+
+expect DropoutLength.of(-1) is none
+
+test "the limit is on each dropout, and not on their total" {
+  filter = design(allowing(1))
+  expect filter.apply([0.0, nan, 4.0, nan, 0.0]) == filter.apply([0.0, 2.0, 4.0, 2.0, 0.0])
+  expect filter.apply([0.0, nan, 4.0, nan, nan, 1.0]) fails :not_finite(3)
+}
+
+test "the earliest fault is named, and a short dropout beside an infinity isn't one" {
+  filter = design(allowing(2))
+  expect filter.apply([5.0, nan, infinity, 5.0]) fails :not_finite(2)
+  expect filter.apply([5.0, nan, nan, nan, infinity, 5.0]) fails :not_finite(1)
+  expect filter.apply([5.0, -infinity, nan, nan, nan, 5.0]) fails :not_finite(1)
+}
+
+test "a recording of only NaN is refused, and an empty one isn't" {
+  expect clean(allowing(5), [nan, nan]) fails RecordingError.not_finite(0)
+  expect clean(allowing(5), []).samples.is_empty()
+}
+
+test "three lost samples hardly dent a recording, and allowing them doesn't change the filter" {
+  whole = List.filled_by(2000, n => 9.81 + sine(2.0, n) + 0.3 * sine(50.0, n))
+  var recording = copy whole
+  for index in 700..=702 { recording[index] = nan }
+
+  (cleaned, expected) = (clean(allowing(3), recording), clean(sway(), whole))
+  expect largest_difference(cleaned.samples, expected.samples) <= 0.011
+  expect cleaned.filter.order == 5
+  expect cleaned.filter.sections == expected.filter.sections
+  expect cleaned.filter.response == expected.filter.response
+}
+
+test "an ECG that loses one sample in a thousand is cleaned by its three blocks" {
+  whole = List.filled_by(100_000, n => 1013.0 + sine(10.0, n) + sine(50.0, n))
+  var recording = copy whole
+  for index in 502..recording.size by 1000 { recording[index] = nan }
+
+  wanted = Requirements { ..ecg(), timing: :zero_delay }
+  cleaned = clean(Requirements { ..wanted, max_dropout: 1 }, recording)
+  expect cleaned.filter.blocks.size == 3 and cleaned.filter.poles() == 15
+  expect largest_difference(cleaned.samples, clean(wanted, whole).samples) <= 0.09
+}
