@@ -49,6 +49,7 @@ pub type Filter {
   pub readonly sections: List<Section>,
   pub readonly response: Response,
   // How many samples are unsettled at a recording's start, and with zero delay, at its end too.
+  // It includes room for the longest dropout that's allowed.
   pub readonly settling_count: Int,
 }
   claim @order <= @requirements.max_order
@@ -283,13 +284,15 @@ pub fn Filter.settled_part(self, size: Size) -> SettledPart {
   claim every index in 0..size {
     (result.start <= index < result.end)
       == (index >= @settling_count
+        and index <= size - 1 - @requirements.max_dropout
         and if @requirements.timing is :zero_delay { index <= size - 1 - @settling_count })
   }
 
   claim if result.is_empty() { result.start == 0 and result.end == 0 }
 
+  // Even going forward, a dropout at the end would be bridged differently if the recording went on.
   end = match @requirements.timing {
-    :forward => size
+    :forward => size - @requirements.max_dropout
     :zero_delay => size - @settling_count
   }
 

@@ -19,9 +19,17 @@ pub fn SettledPart.is_empty(self) -> Bool { @end <= @start }
 // start higher where poles coincide.
 const disc_share = 1.0 / 32.0
 
+// A cut through a dropout changes how the rest of it is bridged, so the guesses can reach that far
+// into the recording. The greatest Int stands for any count that no recording could outlast.
+pub fn count(sections: [Section], wanted: Requirements) -> Int {
+  claim result >= 1 and result >= wanted.max_dropout
+
+  ringing_count(sections, wanted).saturating_add(wanted.max_dropout)
+}
+
 // Returns the first count at which the bound is within the allowance. If rounding can't tell a pole
 // from the unit circle there's none, and it returns the greatest Int.
-pub fn count(sections: [Section], wanted: Requirements) -> Int {
+fn ringing_count(sections: [Section], wanted: Requirements) -> Int {
   claim result >= 1
 
   terms = tail_terms(sections, wanted.timing)

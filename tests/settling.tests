@@ -251,3 +251,57 @@ test "a filter that outlasts any recording still cleans one, and none of it has 
   expect filter.apply(hum(100)).size == 100 and filter.settled_part(100).is_empty()
   expect filter.settled_part(1 << 53).is_empty()
 }
+
+test "the settled part leaves just enough more room for the longest dropout that I allow" {
+  wanted = Requirements { ..sway(), timing: each(Timing.all) }
+  (plain, bridging) = (design(wanted), design(Requirements { ..wanted, max_dropout: 3 }))
+  SettledPart { start, end } = plain.settled_part(2000)
+  expect bridging.settling_count == plain.settling_count + 3
+  expect bridging.settled_part(2000) == SettledPart { start: start + 3, end: end - 3 }
+}
+
+test "nothing has settled if a dropout may be as long as the recording" {
+  max_dropout = each(2000, Int.max_value())
+  filter = design(Requirements { ..sway(), timing: each(Timing.all), max_dropout })
+  expect filter.settled_part(each(0, 2000)) == SettledPart { start: 0, end: 0 }
+}
+
+// Cut off, the dropout is bridged by a level. In the long recording, it's a line from 1 to -1.
+test "starting or stopping in a dropout makes no difference to the settled part" {
+  length = each(1, 3, 40, 400)
+  wanted = Requirements {
+    ..each(sway(), everyday(:high_pass, :chebyshev_2), everyday(:band_stop, :butterworth)),
+    timing: each(Timing.all),
+    max_dropout: length,
+  }
+
+  (ones, lost) = (List.filled(2000, 1.0), List.filled(length, F64.nan()))
+  long = ones + lost + ones.map(one => -one) + lost + ones
+  expected = clean(wanted, long).samples
+  for kept in [1, length] {
+    first = ones.size + length - kept
+    stretch = clean(wanted, long[first..long.size - first])
+    SettledPart { start, end } = stretch.settled_part()
+    expect start < end
+    expect largest_difference(stretch.samples[start..end], expected[first + start..first + end])
+      <= allowance(wanted)
+  }
+}
+
+test "nor does it in a noisy recording that loses half of its samples" (
+  shape: BlockShape,
+  family: Family,
+  timing: Timing,
+  seed: u64,
+  margins: [u8; 3],
+) {
+  filter = design(Requirements { ..everyday(shape, family), timing, max_dropout: 50 })
+  [before, spare, after] = margins
+  size = 2 * filter.settling_count + 1 + spare
+  var long = noise(seed, before + size + after).map(x => 1013.0 + F64(1).copysign(x))
+  for index, edit sample in long {
+    if index % 100 < 50 { sample = F64.nan() }
+  }
+
+  expect settled_difference(filter, long, before, size) <= allowance(filter.requirements)
+}
