@@ -6,8 +6,8 @@ pub module
 must only panic explicitly
 
 import ./src/block { Plan, whole_shape }
-import ./src/chain { filtered, is_all_finite }
-import ./src/dropout { bridged, has_fault, is_first_fault }
+import ./src/chain { filtered, is_all_finite, is_first_bad }
+import ./src/dropout { bridged, has_fault, is_first_fault, is_lost }
 import ./src/mapping { Mapping, alternates_too_often, choices, has_shape }
 import ./src/order {
   balanced_losses, formula_order, is_enough, is_fair_refusal, is_lowest, lowest_order,
@@ -317,6 +317,32 @@ pub fn Filter.apply(self, recording: [F64]) -> List<F64> fails RecordingError {
   }
 
   claim if recording.is_empty() { succeeds }
+
+  // No infinity gets through, and nor do more NaN in a row than I allowed.
+  claim if succeeds {
+    every x in recording { x.is_finite() or x.is_nan() }
+  }
+
+  claim if succeeds {
+    every start in 0..recording.size {
+      every end in start..recording.size + 1 {
+        if is_lost(recording, start, end) { end - start <= @requirements.max_dropout }
+      }
+    }
+  }
+
+  // A recording that has lost nothing is filtered just as it is.
+  claim if is_all_finite(recording) {
+    not (fails :not_finite(_))
+      and if succeeds {
+        identical(result, filtered(@sections, @requirements.timing, recording))
+      }
+  }
+
+  // Unless I allow dropouts, I'm told of the first sample that isn't finite.
+  claim if @requirements.max_dropout == 0 and not is_all_finite(recording) {
+    fails :not_finite(index) and is_first_bad(recording, index)
+  }
 
   chain.apply(@sections, @requirements.timing, @requirements.max_dropout, recording)
 }

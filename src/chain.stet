@@ -193,8 +193,12 @@ fn step(edit chain: [Running], index: Size, sample: F64) -> F64 {
   value
 }
 
-// The claims about refusals are written in terms of this definition.
+// The claims about refusals are written in terms of these definitions.
 
 pub spec fn is_all_finite(samples: [F64]) -> Bool {
   every x in samples { x.is_finite() }
+}
+
+pub spec fn is_first_bad(samples: [F64], index: Int) -> Bool {
+  0 <= index < samples.size and not samples[index].is_finite() and is_all_finite(samples[..index])
 }
