@@ -12,7 +12,6 @@ pub fn find_fault(recording: [F64], max_dropout: DropoutLength) -> Int? {
   var start = 0
   for index, sample in recording {
     invariant is_lost(recording, start, index) and 0 <= index - start <= max_dropout
-    invariant start == 0 or recording[start - 1].is_finite()
     invariant every earlier in 0..start { not is_fault(recording, max_dropout, earlier) }
 
     if sample.is_finite() {
@@ -44,11 +43,8 @@ pub fn bridged(recording: [F64]) -> List<F64> {
     invariant samples.size == recording.size and 0 <= start <= end
     invariant start == end or is_lost(recording, start, end)
     invariant start == 0 or start > recording.size or not recording[start - 1].is_nan()
-    invariant end <= recording.size or start == end
-    invariant every index, sample in recording {
-      if not sample.is_nan() { identical(samples[index], sample) }
-    }
 
+    // A dropout is filled in only once its end has been found.
     invariant are_bridged_before(end, recording, samples)
 
     if end < recording.size and recording[end].is_nan() { continue }
