@@ -1,7 +1,7 @@
 // Recordings that have lost some samples, for the cases that the owner worked out.
 import math { tau }
 import passband { DropoutLength, RecordingError, Requirements, Timing, clean, design }
-import ./cases { ecg, sway }
+import ./cases { drawn_evenly, ecg, noise, sway }
 import ./model { largest_difference }
 
 const nan = F64.nan()
@@ -66,4 +66,15 @@ test "an ECG that loses one sample in a thousand is cleaned by its three blocks"
   cleaned = clean(Requirements { ..wanted, max_dropout: 1 }, recording)
   expect cleaned.filter.blocks.size == 3 and cleaned.filter.poles() == 15
   expect largest_difference(cleaned.samples, clean(wanted, whole).samples) <= 0.09
+}
+
+test "allowing dropouts changes neither the filter nor a recording that has none" (
+  seed: u64,
+  max_dropout: DropoutLength,
+) {
+  wanted = each(drawn_evenly(seed).requirements(), ecg())
+  plain = design(wanted) catch _ { return }
+  bridging = design(Requirements { ..wanted, max_dropout })
+  expect bridging.sections == plain.sections and bridging.response == plain.response
+  expect bridging.apply(noise(seed, 100)) == plain.apply(noise(seed, 100))
 }
