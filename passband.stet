@@ -68,6 +68,7 @@ pub type Filter {
 
   // The count depends on the filter alone.
   claim @settling_count >= 1 and @settling_count == settling.count(@sections, @requirements)
+  claim @settling_count >= @requirements.max_dropout
 
 // The filter's measured response is `filter.response`.
 pub data Cleaned { filter: Filter, samples: List<F64> }
