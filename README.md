@@ -46,6 +46,7 @@ demo/main.stet is a longer program, which compares the two timings and prints th
 | `family` | `:butterworth`, the default, is smooth. `:chebyshev_1` and `:chebyshev_2` need a lower order, and ripple in the keep bands and the reject bands respectively. |
 | `timing` | `:forward`, the default, delays the recording. `:zero_delay` runs forward and backward, so that nothing moves in time. The ripple and the reduction describe the result either way. |
 | `max_order` | The limit on each block's order, from 1 to 100. The default is 32. |
+| `max_dropout` | The longest run of NaN samples to bridge. It can't be negative, and the default is 0. |
 
 From low frequencies to high, keep then reject makes a low-pass, and reject then keep a high-pass. Reject, keep, reject makes a band-pass, and keep, reject, keep a band-stop. So to remove only the hum, keep `[Band.below(45.0), Band.above(55.0)]` and reject `[Band.between(49.0, 51.0)]`.
 
@@ -84,6 +85,31 @@ The blocks' ripples add up, so they have to share yours. A block's *share* is th
 
 Bands that alternate once or twice always get one block, even where two would have fewer poles.
 
+## Dropouts
+If your logger writes NaN for each sample that it lost, say how many in a row you'll put up with:
+
+```stet
+fn clean_wireless(recording: [F64]) -> List<F64> {
+  wanted = Requirements {
+    sample_rate: 500.0,
+    keep: [Band.below(5.0)],
+    reject: [Band.above(20.0)],
+    ripple_db: 0.1,
+    reduction_db: 60.0,
+    timing: :zero_delay,
+    max_dropout: 3,  // 1, 2, NaN, NaN, NaN, 10, 7 is cleaned as 1, 2, 4, 6, 8, 10, 7.
+  }
+
+  passband.clean(wanted, recording).samples
+}
+```
+
+A *dropout* is a whole run of NaN samples. One of up to `max_dropout` samples is *bridged* by the straight line between the real samples on either side. At the start or the end of a recording, it takes the value of its one neighbor. The bridged recording is then filtered like any other, by `clean` or by `apply`, and with the same sections. A longer dropout is refused, and so is an infinity.
+
+**A bridge is only a guess at what was lost.** Whatever happened during the dropout is gone, and the filter spreads the guess's error over the samples around it, even in the settled part. The ripple and the reduction only describe what the filter does to the bridged recording.
+
+Allow no more than you need. The settled part is `max_dropout` samples shorter at each end, with either timing, whether or not any were lost there.
+
 ## Calls
 | Call | What it returns |
 |-|-|
@@ -92,7 +118,7 @@ Bands that alternate once or twice always get one block, even where two would ha
 | `design(wanted)` | Just the filter. |
 | `filter.apply(recording)` | The cleaned samples. Each call starts afresh, so pass a whole recording. |
 | `filter.settled_part(size)` | The settled part of any recording of that many samples. |
-| `filter.settling_count` | How many samples are unsettled at the start, and with zero delay, at the end too. |
+| `filter.settling_count` | How many samples are unsettled at the start, and with zero delay, at the end too. It includes `max_dropout`. Going forward, the last `max_dropout` are unsettled as well. |
 | `filter.shape`, `filter.order` | What was chosen. For a chain, the `Shape` is `:several_blocks`, and the order is the highest of theirs. |
 | `filter.blocks` | Each block's `shape`, which is a `BlockShape`, and its `order`. A filter of a plain shape is its own one block. |
 | `filter.poles()` | How many poles the sections have. A band-pass or band-stop has two for each order. |
@@ -109,6 +135,8 @@ To be exact, take a long recording whose samples all lie within A of some level,
 
 So 0.1 dB and 60 dB allow 0.0001. The count errs on the safe side. It measured about a fifth more than the least that would do, and up to about double for the loosest figures. With dozens of blocks or more, it measured from a third more to nearly triple.
 
+That holds even if you cut through a dropout. What's left of it is then bridged by a level in place of a line, so the count has `max_dropout` added to it, and a forward run's last `max_dropout` samples haven't settled either.
+
 A recording that's too short isn't refused, and you still get all of its samples. Its settled part `is_empty()`, and slicing by it gives no samples.
 
 ## Refusals
@@ -123,19 +151,21 @@ Each prints as a message, such as "the keep band 0 to 40 Hz overlaps the reject 
 | `bad_sample_rate`, `bad_ripple`, `bad_reduction` | Each must be finite and above 0. The reduction must be above the ripple, and at most 300 dB. |
 | `nothing_to_keep`, `nothing_to_reject` | A list is empty. |
 
-A `RecordingError` is `not_finite`, with the index of the first NaN or infinity, or `overflow`, for samples near the largest F64.
+A `RecordingError` is `overflow`, for samples near the largest F64, or `not_finite`, with the index of the earliest *fault*. That's an infinity, the first sample of a dropout that's longer than `max_dropout`, or index 0 if the recording has samples but only NaN. A dropout that's short enough is no fault, even beside an infinity.
 
 ## What to expect
 - **The ends are a guess,** for `settling_count` samples. A forward run assumes that the first sample had always been there. Zero delay continues the recording by turning it about each end sample, so a low-pass leaves those two samples with their noise.
 - **Rounding adds a little noise,** which the response doesn't show. At moderate orders, it measured about 300 dB below the input with edges at a thousandth of the sample rate, and 280 dB at a hundred-thousandth. It's more at the highest orders. A reduction beyond the noise isn't delivered in full.
-- **Speed.** Ten million samples took about 0.25 s at order 9, and 1.9 s at order 91, for each pass. Zero delay takes up to about six times as long if the filter is slow to settle for the recording's length.
+- **Speed.** Ten million samples took about 0.25 s at order 9, and 1.9 s at order 91, for each pass. Zero delay takes up to about six times as long if the filter is slow to settle for the recording's length. Bridging them added under 0.1 s, whether they had one long dropout or five million short ones, and it takes one more copy of the recording.
 - **The time to design a chain** grows with the square of its poles. Forty harmonics with 306 poles took 0.04 s, and 479 with 4,358 poles took 5 s.
 
 ## What's proved, checked and tested
 **Proved,** given what the standard library claims of itself:
 - A cleaned recording has exactly as many samples as its input.
-- The settled part lies inside the recording, so it's always safe to slice. It holds just the samples that have at least `settling_count` others before them, and with zero delay, after them too. That count is at least 1, and depends on the filter alone. That it's enough to keep within the allowance is only tested.
-- A recording gets `not_finite` exactly when it holds a NaN or an infinity, and the index is that of the first. It gets `overflow` only if filtering it gave such a sample, and an empty one is never refused. That ordinary recordings don't overflow is only tested.
+- The settled part lies inside the recording, so it's always safe to slice. It holds just the samples that have at least `settling_count` others before them, and after them, that many with zero delay, or `max_dropout` going forward. That count is at least 1 and at least `max_dropout`, and depends on the filter alone. That it's enough to keep within the allowance is only tested.
+- A recording gets `not_finite` exactly when it has a fault, and the index is that of the earliest. So none is cleaned if it has an infinity, or more NaN in a row than you allowed. If you allow none, the index is that of the first NaN or infinity.
+- What's filtered is the bridged recording. Bridging never changes a real sample, and a recording without dropouts is filtered just as it is. A dropout at an end takes its neighbor's value, and each sample of any other is worked out from the dropout's two neighbors, and how far it lies between them. That the formula gives a straight line is only tested.
+- A recording gets `overflow` only if filtering it gave a sample that isn't finite, and an empty one is never refused. That ordinary recordings don't overflow is only tested.
 - `clean` returns and refuses just what `design` and then `apply` do, so everything here holds for it too.
 - No filter is returned if a keep band and a reject band share a frequency. If the sample rate and each band are valid, the refusal is `overlap`, and the two bands that it names do share one.
 - Requirements with mistakes are refused for the first, in the order that NOTES.md gives. Valid ones can only get `order_too_high` or `beyond_precision`.
@@ -161,4 +191,6 @@ A `RecordingError` is `not_finite`, with the index of the first NaN or infinity,
 - Zero delay shifts nothing, in long and short recordings. Its samples match a plain model that has no passes and no padding, however slow the filter is, and it removes an offset and a drift if 0 Hz is rejected.
 - Rounding noise stays small at the highest orders, and with edges near 0 Hz or half the sample rate.
 - A wild sample is forgotten once its ringing has died away, even if it's the first or the last.
+- Bridges and their refusals match a plain model, for every pattern of numbers, NaN and infinities up to seven samples, and for longer dropouts. A bridge stays between its ends, however large they are. `max_dropout` doesn't change the sections or the response.
+- Starting or stopping in a dropout keeps the settled samples within the allowance.
 - Settled samples keep within the allowance, even in the recording that a plain model finds to be the worst, and under a third of the count wouldn't do. That's tried for every shape, family and timing, at the highest orders, and for chains of up to forty blocks. A filter that's too slow to run to its end is only compared with a quicker one, or with a known count.
