@@ -160,22 +160,35 @@ A `RecordingError` is `overflow`, for samples near the largest F64, or `not_fini
 - **The time to design a chain** grows with the square of its poles. Forty harmonics with 306 poles took 0.04 s, and 479 with 4,358 poles took 5 s.
 
 ## What's proved, checked and tested
-**Proved,** given what the standard library claims of itself:
-- A cleaned recording has exactly as many samples as its input.
-- The settled part lies inside the recording, so it's always safe to slice. It holds just the samples that have at least `settling_count` others before them, and after them, that many with zero delay, or `max_dropout` going forward. That count is at least 1 and at least `max_dropout`, and depends on the filter alone. That it's enough to keep within the allowance is only tested.
-- A recording gets `not_finite` exactly when it has a fault, and the index is that of the earliest. So none is cleaned if it has an infinity, or more NaN in a row than you allowed. If you allow none, the index is that of the first NaN or infinity.
-- What's filtered is the bridged recording. Bridging never changes a real sample, and a recording without dropouts is filtered just as it is. A dropout at an end takes its neighbor's value, and each sample of any other is worked out from the dropout's two neighbors, and how far it lies between them. That the formula gives a straight line is only tested.
-- A recording gets `overflow` only if filtering it gave a sample that isn't finite, and an empty one is never refused. That ordinary recordings don't overflow is only tested.
-- `clean` returns and refuses just what `design` and then `apply` do, so everything here holds for it too.
-- No filter is returned if a keep band and a reject band share a frequency. If the sample rate and each band are valid, the refusal is `overlap`, and the two bands that it names do share one.
-- Requirements with mistakes are refused for the first, in the order that NOTES.md gives. Valid ones can only get `order_too_high` or `beyond_precision`.
-- The shape is `:several_blocks` exactly when the bands alternate more than twice.
-- For bands that alternate once or twice, there's one block, whose shape fits where they lie. Its order is the lowest whole number that reaches the design formula's value for that shape, less a billionth for rounding. Valid requirements that fit a shape get `order_too_high` exactly when that's over `max_order` for every shape that fits. The refusal holds your own limit, and any order that it names is higher and would be enough. The formula itself, and the band edges that go into it, are only tested.
-- Every shape that fits is tried, and none that gave a filter had fewer poles than the one that you get. So such bands get `beyond_precision` only if no shape gave a filter. When a shape does, the count of poles for each shape, and how a tie is settled are only tested.
-- For bands that alternate more often, there's one block for each group, from low to high, and each is within your limit. Their shares fit in your ripple. No other choice within your limit that fits has fewer poles, or as many and shares that add up to less. The formula for a share, and the band edges that go into it, are only tested.
-- Such bands, if the requirements are valid, get `order_too_high` exactly when no choice fits. The refusal holds your own limit and one of your groups, and any limit that it names is higher. That it's the lowest that would do, and that the group needs the greatest share, are only tested.
-- A filter holds the requirements that you gave, and has as many sections as its blocks call for. Its order is the highest of theirs. The coefficients are only tested.
-- The response is that of the filter's own sections. Each point's gain is what `gain_db` gives there, both ends of every band are among the points, and no point in a band is worse than the response's two figures. The arithmetic of `gain_db` is only tested.
+The proofs cover which filter is chosen, what's refused, and which samples go in and come out. They leave two gaps, which all of the rules below share:
+- **The arithmetic is only tested.** That's the design formula, a block's share, the band edges that go into those, the count of poles, the coefficients, `gain_db`, and the filtering itself. So it isn't proved that the cleaned samples have your ripple, your reduction or zero delay.
+- **No proof says that you'll get a result.** It's only tested that ordinary requirements don't get `beyond_precision`, and that ordinary recordings don't get `overflow`.
+
+**Proved,** given what the standard library claims of itself.
+
+Recordings:
+- A cleaned recording has exactly as many samples as its input. An empty one is never refused.
+- A recording gets `not_finite` exactly when it has a fault, and the index is that of the earliest. So none is cleaned if it has an infinity, or more NaN in a row than you allowed.
+- A recording gets `overflow` only if filtering it gave a sample that isn't finite.
+- Bridging never changes a real sample, so a recording without dropouts is filtered just as it is.
+- A dropout at an end takes its neighbor's value, and any other is filled in from its own two neighbors. That the bridge is a straight line is only tested.
+- The settled part lies inside the recording, so it's always safe to slice. It leaves out just the first `settling_count` samples, and the last `settling_count` with zero delay, or the last `max_dropout` going forward.
+- `settling_count` depends on the filter alone, and is at least 1 and at least `max_dropout`. That it's enough to keep within the allowance is only tested.
+- `clean` returns and refuses just what `design` and then `apply` do, so every rule here holds for it too.
+
+Refused requirements:
+- Requirements with mistakes are refused for the first, in the order that NOTES.md gives. A `max_order` or `max_dropout` that's out of range never gets that far: it panics where you build the `Requirements`.
+- No filter is returned if a keep band and a reject band share a frequency. If the sample rate and each band are valid, the refusal is `overlap`, and it names two bands that do share one.
+- Valid requirements can only get `order_too_high` or `beyond_precision`. They get `order_too_high` exactly when the design formula allows no shape, or no choice of blocks, within your limit.
+- That refusal holds your own limit, and any limit that it says is `needed` is higher. For one block, that's enough for the formula. For a chain, the `group` is one of yours. The rest is only tested: that a chain's `needed` is enough, that no lower limit would do, and that the group needs the greatest share.
+
+The filter:
+- The shape is `:several_blocks` exactly when the bands alternate more than twice. Otherwise there's one block, whose shape fits your bands.
+- That one block has the lowest order that the design formula allows for its shape, once a billionth is taken off for rounding.
+- No other shape has fewer poles, apart from any that's over your limit or that rounding spoils. Such bands get `beyond_precision` only if that leaves no shape. How a tie is settled is only tested.
+- A chain has one block for each group, from low to high. Each is within your limit, and their shares fit in your ripple. No other such choice has fewer poles, or as many poles and shares that add up to less.
+- A filter holds the requirements that you gave, and has as many sections as its blocks call for. Its order is the highest of theirs.
+- The response is that of the filter's own sections: each point's gain is what `gain_db` gives there. Both ends of every band are among the points, and no point in a band is worse than the response's two figures.
 
 **Checked on every call,** with a proof that nothing is returned unchecked:
 - Every section is stable: its rounded coefficients are finite, and put both poles inside the unit circle.
@@ -183,7 +196,8 @@ A `RecordingError` is `overflow`, for samples near the largest F64, or `not_fini
 - Every cleaned sample is finite.
 
 **Only tested:**
-- The orders match well-known values, every order up to 100 can be had, and a separate search finds that one less wouldn't do. Leaving out a band doesn't cost more poles.
+- The orders match well-known values, every order up to 100 can be had, and a separate search finds that one less wouldn't do.
+- Leaving out one of a band-pass's or a band-stop's two outer bands doesn't cost more poles. Leaving a band out of a chain can, and may even get a refusal, since one block may then have to do the work of two.
 - A chain's poles, its shares' total and its refusal match a plain model, which searches for each block's best center.
 - The gain meets the requirements all across each band, with one block or many, also when it's worked out from the coefficients without the package's help. It follows the curve of the family that was asked for.
 - The measuring finds a peak that rounding or another block has moved, and `beyond_precision` isn't given for ordinary requirements.
