@@ -1,7 +1,7 @@
 # Notes
 
 ## Open questions about the spec
-- Should a recording with no dropout at its ends get a wider settled part? A dropout at an end is bridged differently than if the recording had gone on, so rule 7 needs it left out. For now, room is left for the longest that's allowed, whether it's there or not, so that the settled part still depends on the filter and the size alone.
+None.
 
 ## Rules that must always hold
 1. However many bands I give, the frequencies that I keep change by no more than my ripple, and those that I reject fall by at least my reduction. A recording's unsettled ends are excepted.
@@ -29,6 +29,7 @@
 - If rounding spoils the chosen blocks, they're refused, and no other choice is tried.
 - When no choice of blocks is within the limit, the refusal gives the lowest limit that would do, even if that's over 100. It names the group that needs the greatest share at the caller's limit, and the lowest of them if several tie.
 - The settling count depends on the filter alone. It's the time that the sections take to settle, plus `max_dropout`. With zero delay, that many samples at each end are unsettled. Going forward, that many at the start are, and so are the last `max_dropout`.
+- The settled part depends on the filter and the recording's size alone, whether or not there's a dropout at an end.
 - The allowance is a tenth of the smaller of 10^(-reduction/20) and 1 - 10^(-ripple/20), for the figures that were asked for. It's multiplied by how far the samples stray from a level.
 - Before `max_dropout` is added, the settling count may be more than the least that would do, but shouldn't be over three times that. Beyond 10^16 samples, rounding blurs the poles, and it can be anything up to the greatest Int.
 - A recording that's too short to settle isn't refused. Its settled part is empty, and starts and ends at 0.
