@@ -1,0 +1,31 @@
+// README.md's ECG example, which callers copy as it stands.
+import passband { Band, Requirements }
+import system { FakeStdout }
+
+with Console = FakeStdout.new()
+
+fn clean_ecg(recording: [F64]) -> List<F64> {
+  wanted = Requirements {
+    sample_rate: 500.0,
+    keep: [Band.between(0.7, 45.0), Band.between(55.0, 100.0)],
+    reject: [Band.below(0.1), Band.between(49.0, 51.0), Band.above(150.0)],  // Drift, hum and hiss.
+    ripple_db: 0.5,
+    reduction_db: 40.0,
+    timing: :zero_delay,
+  }
+
+  cleaned = passband.clean(wanted, recording)
+
+  // several_blocks, 15 poles
+  Console.print("{cleaned.filter.shape}, {cleaned.filter.poles()} poles")
+  for block in cleaned.filter.blocks {
+    Console.print("{block.shape} {block.order}")  // high_pass 3, band_stop 3 and low_pass 6
+  }
+
+  settled = cleaned.settled_part()
+  copy cleaned.samples[settled.start..settled.end]
+}
+
+test "a ten-second ECG is refused, and so is an empty one" {
+  expect clean_ecg(List.filled(each(0, 5000), 1013.0)) fails
+}
