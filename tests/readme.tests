@@ -1,6 +1,10 @@
 // README.md's ECG example, which callers copy as it stands.
 import passband { Band, Requirements }
 import system { FakeStdout }
+import ./cases { ecg }
+
+const readme: Str = embed "../README.md"
+const this_file: Str = embed "readme.tests"
 
 with Console = FakeStdout.new()
 
@@ -28,4 +32,31 @@ fn clean_ecg(recording: [F64]) -> List<F64> {
 
 test "a ten-second ECG is refused, and so is an empty one" {
   expect clean_ecg(List.filled(each(0, 5000), 1013.0)) fails
+}
+
+test "the example here is README.md's, word for word" {
+  example = readme.split_text("```").first_where(part => part.contains("fn clean_ecg("))
+  expect example is some(code) and this_file.contains(code.trim_prefix("stet\n"))
+}
+
+fn least_size() -> Int {
+  2 * passband.design(Requirements { ..ecg(), timing: :zero_delay }).settling_count + 1
+}
+
+fn expect_samples_or_refusal(size: Size) {
+  least = least_size()
+  samples = clean_ecg(List.filled(size, 1013.0)) catch refusal {
+    expect size < least and "{refusal}".contains(" {least} samples")
+    return
+  }
+
+  expect size >= least and samples.size == size - least + 1
+}
+
+test "a recording of any length gives some samples, or I'm told how many it needs" (size: u16) {
+  expect_samples_or_refusal(size)
+}
+
+test "the length that I'm told gives one sample, and one fewer is refused" {
+  expect_samples_or_refusal(least_size() - each(0, 1))
 }
