@@ -30,6 +30,11 @@ fn main() {
 
   // Near its ends, the filter had to guess what lay beyond the recording.
   settled = cleaned.settled_part()
+  if settled.is_empty() {
+    Console.print("too short: it needs {2 * cleaned.filter.settling_count + 1} samples")
+    return
+  }
+
   trusted = cleaned.samples[settled.start..settled.end]
   Console.print("{trusted.size} settled, from index {settled.start}")  // 1318 settled, from index 341
 }
@@ -56,6 +61,14 @@ If your bands stop short of 0 Hz or of half the sample rate, a band-pass or a ba
 Your bands may alternate any number of times. This takes the drift, the hum and the hiss out of an ECG in one call:
 
 ```stet
+type TooShort { needed: Int }
+
+TooShort is Shown {
+  fn text(self) -> Text {
+    "nothing has settled: the recording needs at least {@needed} samples"
+  }
+}
+
 fn clean_ecg(recording: [F64]) -> List<F64> {
   wanted = Requirements {
     sample_rate: 500.0,
@@ -75,9 +88,15 @@ fn clean_ecg(recording: [F64]) -> List<F64> {
   }
 
   settled = cleaned.settled_part()
+  if settled.is_empty() {
+    fail TooShort { needed: 2 * cleaned.filter.settling_count + 1 }
+  }
+
   copy cleaned.samples[settled.start..settled.end]
 }
 ```
+
+**This needs at least 13,029 samples, which is 26.1 seconds,** so it refuses a ten-second ECG. Drift is slow to tell from a heartbeat, and with zero delay, `settling_count` samples at each end are unsettled.
 
 Reject bands with no keep band between them are one *group*. If your bands alternate more than twice, the filter is a chain of *blocks*, one for each group, from low frequencies to high. A block has one of the four shapes above. It keeps all of your keep bands, and rejects its own group by your whole reduction. The chain is one filter, whose sections, response, gain and settled part are those of the whole.
 

@@ -8,6 +8,14 @@ const this_file: Str = embed "readme.tests"
 
 with Console = FakeStdout.new()
 
+type TooShort { needed: Int }
+
+TooShort is Shown {
+  fn text(self) -> Text {
+    "nothing has settled: the recording needs at least {@needed} samples"
+  }
+}
+
 fn clean_ecg(recording: [F64]) -> List<F64> {
   wanted = Requirements {
     sample_rate: 500.0,
@@ -27,11 +35,20 @@ fn clean_ecg(recording: [F64]) -> List<F64> {
   }
 
   settled = cleaned.settled_part()
+  if settled.is_empty() {
+    fail TooShort { needed: 2 * cleaned.filter.settling_count + 1 }
+  }
+
   copy cleaned.samples[settled.start..settled.end]
 }
 
 test "a ten-second ECG is refused, and so is an empty one" {
-  expect clean_ecg(List.filled(each(0, 5000), 1013.0)) fails
+  recording = List.filled(each(0, 5000), 1013.0)
+  expect clean_ecg(recording) fails TooShort { needed: least_size() }
+
+  // It's only the example that refuses them.
+  cleaned = passband.clean(Requirements { ..ecg(), timing: :zero_delay }, recording)
+  expect cleaned.samples.size == recording.size
 }
 
 test "the example here is README.md's, word for word" {
@@ -59,4 +76,9 @@ test "a recording of any length gives some samples, or I'm told how many it need
 
 test "the length that I'm told gives one sample, and one fewer is refused" {
   expect_samples_or_refusal(least_size() - each(0, 1))
+}
+
+test "README.md gives that length, in samples and in seconds" {
+  (samples, seconds) = (least_size().with_commas(), (F64(least_size()) / 500.0).to_fixed(1))
+  expect readme.contains("at least {samples} samples, which is {seconds} seconds")
 }
