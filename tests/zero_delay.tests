@@ -60,7 +60,7 @@ test "the run-up is long enough for the highest orders" {
   expect_like_model_when_long(filter, noise(1, 41), 10_000)
 }
 
-test "a sensor's offset and drift are removed if 0 Hz is rejected, and kept if it's kept" {
+test "a sensor's offset and drift fall by my reduction if 0 Hz is rejected, and stay if it's kept" {
   drift = List.filled_by(500, n => 1013.25 + F64(n) / 10.0)
   family = each(Family.all)
   for shape in [BlockShape.high_pass, :band_pass] {

@@ -1,0 +1,64 @@
+// What becomes of a sensor's offset.
+import passband { Band, BlockShape, Family, Filter, Requirements, Timing, design }
+import ./cases { Drawn, drawn_evenly, drawn_with_many_bands, ecg }
+
+const level = 1013.0
+
+fn expect_level(filter: Filter, size: Size, expected: F64, tolerance: F64) {
+  expect filter.apply(List.filled(size, level)).all(x => x.is_near(expected, tolerance))
+}
+
+test "an ECG's offset goes altogether, unless its lowest block is an even Chebyshev 2" {
+  (family, reduction_db, timing, order, left) = each(
+    (Family.chebyshev_2, 40.0, Timing.zero_delay, 2, 7.29035),
+    (:butterworth, 40.0, :zero_delay, 3, 0.0),
+    (:chebyshev_1, 40.0, :zero_delay, 2, 0.0),
+    (:chebyshev_2, 60.0, :zero_delay, 3, 0.0),
+    (:chebyshev_2, 60.0, :forward, 4, 0.63134),
+  )
+
+  filter = design(Requirements { ..ecg(), family, reduction_db, timing })
+  expect filter.blocks[0].order == order
+  expect_level(filter, 30_000, left, if left == 0.0 { 1e-9 } else { 5e-6 })
+}
+
+fn expect_rule(filter: Filter, size: Size) {
+  wanted = filter.requirements
+
+  // As in rounding.tests, the noise may be a billionth of the input.
+  expect_level(filter, size, level * F64(10).pow(filter.gain_db(0.0) / 20.0), level * 1e-9)
+  if not wanted.reject.any(band => band.has(0.0)) { return }
+
+  most = if wanted.family is :chebyshev_2 and filter.blocks[0].order % 2 == 0 {
+    level * F64(10).pow(-wanted.reduction_db / 20.0)
+  } else {
+    0.0
+  }
+
+  expect_level(filter, size, 0.0, most + 1e-9)
+}
+
+test "a level is multiplied by the gain at 0 Hz, and falls by my reduction if I reject it" (
+  seed: u64,
+  size: u8,
+) {
+  drawn = Drawn { ..drawn_evenly(seed), family: each(Family.all) }
+  expect_rule(design(drawn.requirements()) catch _ { return }, size)
+}
+
+test "so it is for any chain of blocks" (seed: u64, size: u8) {
+  wanted = Requirements { ..drawn_with_many_bands(seed), family: each(Family.all) }
+  expect_rule(design(wanted) catch :order_too_high(_) { return }, size)
+}
+
+// Zero delay pads a recording that outlasts its filter's ringing, and solves a shorter one as a
+// cycle.
+test "so it is for every shape, at odd and even orders, in short recordings and long" {
+  filter = design(Requirements {
+    ..cases.everyday(each(BlockShape.all), each(Family.all)),
+    reduction_db: each(1.0, 10.0, 30.0, 50.0),
+    timing: each(Timing.all),
+  })
+
+  for size in [1, 100, 5000] { expect_rule(filter, size) }
+}
