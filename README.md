@@ -48,10 +48,12 @@ demo/main.stet is a longer program, which compares the two timings and prints th
 | `keep`, `reject` | Lists of `Band.below(hz)`, `Band.between(from, to)` or `Band.above(hz)`, in any order. Nothing is promised about a frequency that's in neither. |
 | `ripple_db` | The most that a kept frequency may change. Even a steady level can lose this much. |
 | `reduction_db` | The least that a rejected frequency must lose. Each 20 dB divides it by ten. |
-| `family` | `:butterworth`, the default, is smooth. `:chebyshev_1` and `:chebyshev_2` need a lower order, and ripple in the keep bands and the reject bands respectively. |
+| `family` | `:butterworth`, the default, is smooth. `:chebyshev_1` and `:chebyshev_2` need a lower order, and ripple in the keep bands and the reject bands respectively. `:chebyshev_2` can leave some of an offset that you reject, as explained below. |
 | `timing` | `:forward`, the default, delays the recording. `:zero_delay` runs forward and backward, so that nothing moves in time. The ripple and the reduction describe the result either way. |
 | `max_order` | The limit on each block's order, from 1 to 100. The default is 32. |
 | `max_dropout` | The longest run of NaN samples to bridge. It can't be negative, and the default is 0. |
+
+**A steady level,** such as a sensor's offset, is multiplied by the filter's gain at 0 Hz, with either timing. If you reject 0 Hz, the level goes altogether, rounding noise aside, unless the family is `:chebyshev_2` and the lowest block's order, `filter.blocks[0].order`, is even. Then you can only count on your reduction: with the ECG's 40 dB below, a steady 1013 comes out as 7.29. So if your offset is far larger than your signal, choose another family.
 
 From low frequencies to high, keep then reject makes a low-pass, and reject then keep a high-pass. Reject, keep, reject makes a band-pass, and keep, reject, keep a band-stop. So to remove only the hum, keep `[Band.below(45.0), Band.above(55.0)]` and reject `[Band.between(49.0, 51.0)]`.
 
@@ -221,7 +223,8 @@ The filter:
 - The gain meets the requirements all across each band, with one block or many, also when it's worked out from the coefficients without the package's help. It follows the curve of the family that was asked for.
 - The measuring finds a peak that rounding or another block has moved, and `beyond_precision` isn't given for ordinary requirements.
 - A forward run follows the sections' equations. Tones come out as loud as the response says, and the right way up.
-- Zero delay shifts nothing, in long and short recordings. Its samples match a plain model that has no passes and no padding, however slow the filter is, and it removes an offset and a drift if 0 Hz is rejected.
+- Zero delay shifts nothing, in long and short recordings. Its samples match a plain model that has no passes and no padding, however slow the filter is. If 0 Hz is rejected, a straight drift falls by at least the reduction.
+- A steady level is multiplied by the gain at 0 Hz, with either timing. If that's rejected, it falls by at least the reduction in every family, and goes altogether unless the lowest block is a Chebyshev 2 of even order.
 - Rounding noise stays small at the highest orders, and with edges near 0 Hz or half the sample rate.
 - A wild sample is forgotten once its ringing has died away, even if it's the first or the last.
 - Bridges and their refusals match a plain model, for every pattern of numbers, NaN and infinities up to seven samples, and for longer dropouts. A bridge stays between its ends, however large they are. `max_dropout` doesn't change the sections or the response.

@@ -24,6 +24,7 @@ pub const greatest_reduction_db = 300.0
 
 // Butterworth is smooth everywhere, and rings least. The Chebyshev filters need a lower order, and
 // pay for it with a gain that ripples: type 1 in the keep bands, and type 2 in the reject bands.
+// So at an even order, type 2 only reduces a steady level that the others would remove.
 pub type Family = butterworth | chebyshev_1 | chebyshev_2
 
 // A forward run only looks at the past, and so it delays the recording. Zero delay runs backward
