@@ -1,5 +1,5 @@
-import passband { Band, DesignError, OrderTooHigh, Overlap, Requirements, design }
-import ./cases { everyday }
+import passband { Band, DesignError, Order, OrderTooHigh, Overlap, Requirements, design }
+import ./cases { ecg, everyday, sway }
 
 // In the order in which they're reported.
 type Mistake =
@@ -79,4 +79,44 @@ test "each refusal's message says what's at fault" {
   )
 
   expect "{error}".contains(words)
+}
+
+fn message(wanted: Requirements) -> Text {
+  _ = design(wanted) catch error { return "{error}" }
+  "designed"
+}
+
+fn steep(reject_from: F64, max_order: Order) -> Requirements {
+  Requirements {
+    ..sway(),
+    keep: [Band.below(45.0)],
+    reject: [Band.above(reject_from)],
+    timing: :forward,
+    max_order,
+  }
+}
+
+test "a refusal that needs a limit over 100 says that there's none, whatever mine is" {
+  max_order = each(32, 100)
+  held = OrderTooHigh { needed: 379, max_order }
+  expect design(steep(46.0, max_order)) fails DesignError.order_too_high(held)
+  expect message(steep(46.0, max_order))
+    == "the requirements need order 379, but max_order can't be over 100: leave more room between "
+      + "the bands, or ask for more ripple or less reduction"
+}
+
+test "it says so from order 101, and names my own limit up to order 100" {
+  expect message(steep(48.88, 32))
+    .starts_with("the requirements need order 101, but max_order can't be over 100:")
+  expect message(steep(48.9, 32))
+    .starts_with("the requirements need order 100, but max_order is 32:")
+  expect design(steep(48.9, 100)).order == 100
+}
+
+test "it says so for a chain, and still names the group" {
+  var wanted = ecg()
+  wanted.keep[0].to = 48.95
+  expect message(wanted)
+    == "the requirements need order 114, but max_order can't be over 100: leave more room around "
+      + "the reject group 49 to 51 Hz, or ask for more ripple or less reduction"
 }
