@@ -1,5 +1,5 @@
 import passband { Band, DesignError, Order, OrderTooHigh, Overlap, Requirements, design }
-import ./cases { ecg, everyday, sway }
+import ./cases { drawn_evenly, drawn_with_many_bands, ecg, everyday, sway }
 
 // In the order in which they're reported.
 type Mistake =
@@ -119,4 +119,39 @@ test "it says so for a chain, and still names the group" {
   expect message(wanted)
     == "the requirements need order 114, but max_order can't be over 100: leave more room around "
       + "the reject group 49 to 51 Hz, or ask for more ripple or less reduction"
+}
+
+// Returns the limit that a reader of the message would try next, if it sends her to one.
+fn advised_limit(words: Str) -> Int? {
+  if words.contains("but max_order can't be over 100:") { return none }
+  rest = words.strip_prefix("the requirements need order ") else panic("it names no order")
+  rest.cut(',').0.to_int() else panic("its order isn't a number")
+}
+
+test "a message sends me to the limit that's needed exactly when I can set it" (
+  max_order: Order,
+  group: Band?,
+  large: Int?,
+) {
+  for needed in List.filled_by(200, extra => Int.of(max_order + 1 + extra)) + [large, none] {
+    if needed is some(n) and n <= max_order { continue }  // It's proved that no refusal holds that.
+
+    words = "{DesignError.order_too_high(OrderTooHigh { needed, max_order, group })}"
+    settable = if needed is some(n) { Order.of(n) } else { none }
+    expect advised_limit(words) == settable
+    expect words.contains("but max_order is {max_order}:") == (settable is not none)
+  }
+}
+
+test "if I follow a refusal's advice, I can set that limit, and it's enough" (seed: u64) {
+  set_time_limit(120s)
+  wanted = Requirements {
+    ..each(drawn_evenly(seed).requirements(), drawn_with_many_bands(seed)),
+    max_order: 2,
+  }
+
+  if not (design(wanted) fails :order_too_high(_)) { return }
+  limit = advised_limit(message(wanted)) else return
+  expect Order.of(limit) is not none
+  expect not message(Requirements { ..wanted, max_order: limit }).contains("max_order")
 }
