@@ -16,6 +16,7 @@ None.
 10. Bridging never changes a sample that I really recorded, so a recording without dropouts gives the same samples whatever length I allow.
 11. A dropout that's longer than I allowed is never bridged.
 12. A steady level that I reject falls by at least my reduction, in every family.
+13. A refusal never points me to a limit that I can't set without saying that I can't.
 
 ## Other rules
 - The order limit is the caller's `max_order`, which is 32 unless she sets it, and at most 100. It applies to each block, and not to their total.

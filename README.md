@@ -166,7 +166,7 @@ Each prints as a message, such as "the keep band 0 to 40 Hz overlaps the reject 
 | `DesignError` | Why |
 |-|-|
 | `overlap` | A keep band and a reject band share a frequency, even just an end. It holds both bands. |
-| `order_too_high` | No shape, or no choice of blocks, will do within `max_order`. It holds the lowest limit that's `needed`. With several blocks, it also holds the `group` to loosen: the one that needs the greatest share at your limit, as a band from its lowest frequency to its highest. |
+| `order_too_high` | No shape, or no choice of blocks, will do within `max_order`. It holds the lowest limit that's `needed`. If that's over 100, or unlimited, you can't set it, and the message says "but max_order can't be over 100". With several blocks, it also holds the `group` to loosen: the one that needs the greatest share at your limit, as a band from its lowest frequency to its highest. |
 | `beyond_precision` | Rounding would make the filter unstable, make it miss the requirements, or hide whether it meets them. That takes a tiny ripple, or an edge extremely near another, 0 Hz or half the sample rate. |
 | `bad_band`, `band_too_high` | A band must have some width, and lie between 0 Hz and half the sample rate. |
 | `bad_sample_rate`, `bad_ripple`, `bad_reduction` | Each must be finite and above 0. The reduction must be above the ripple, and at most 300 dB. |
@@ -218,6 +218,7 @@ The filter:
 
 **Only tested:**
 - The orders match well-known values, every order up to 100 can be had, and a separate search finds that one less wouldn't do.
+- A refusal's message says that `max_order` can't be over 100 exactly when no limit that you can set would do.
 - Leaving out one of a band-pass's or a band-stop's two outer bands doesn't cost more poles. Leaving a band out of a chain can, and may even get a refusal, since one block may then have to do the work of two.
 - A chain's poles, its shares' total and its refusal match a plain model, which searches for each block's best center.
 - The gain meets the requirements all across each band, with one block or many, also when it's worked out from the coefficients without the package's help. It follows the curve of the family that was asked for.

@@ -97,13 +97,19 @@ pub DesignError is Shown {
       :overlap(bands) => "the keep band {bands.keep} overlaps the reject band {bands.reject}"
       :order_too_high(order) => {
         needed = if order.needed is some(n) { "order {n}" } else { "an unlimited order" }
+        limit = if order.needed is some(n) and n <= highest_order {
+          "is {order.max_order}"
+        } else {
+          "can't be over {highest_order}"
+        }
+
         place = if order.group is some(group) {
           "around the reject group {group}"
         } else {
           "between the bands"
         }
 
-        "the requirements need {needed}, but max_order is {order.max_order}: leave more room "
+        "the requirements need {needed}, but max_order {limit}: leave more room "
           + "{place}, or ask for more ripple or less reduction"
       }
       :beyond_precision =>
