@@ -120,6 +120,21 @@ fn power(c: [F64; 3], angle: F64) -> F64 {
   real * real + imaginary * imaginary
 }
 
+// Returns the factor by which a tone that has gone on for ever is multiplied, and the angle by
+// which it's moved on.
+pub fn endless_tone(sections: [Section], timing: Timing, frequency: F64) -> (F64, F64) {
+  gain = power_gain(sections, frequency)
+  if timing is :zero_delay { return (gain, 0.0) }
+
+  angle = 2.0 * pi * frequency
+  shift = sections.sum(s => phase([s.b0, s.b1, s.b2], angle) - phase([1.0, s.a1, s.a2], angle))
+  (gain.sqrt(), shift)
+}
+
+fn phase(c: [F64; 3], angle: F64) -> F64 {
+  ((c[0] - c[2]) * angle.sin()).atan2(c[1] + (c[0] + c[2]) * angle.cos())
+}
+
 // What zero delay means, with no passes and no padding. A recording is the straight line between
 // its ends, plus sine waves that are 0 at both. Each is scaled by its gain, and none is moved.
 pub fn without_delay(sections: [Section], recording: [F64]) -> List<F64> {
