@@ -4,7 +4,7 @@
 None.
 
 ## Rules that must always hold
-1. However many bands I give, the frequencies that I keep change by no more than my ripple, and those that I reject fall by at least my reduction. A recording's unsettled ends are excepted.
+1. However many bands I give, a tone that has gone on for ever changes by no more than my ripple if I keep it, and falls by at least my reduction if I reject it. Kept or rejected, a settled sample may differ from that by the allowance times the tone's height, and by no more.
 2. If my bands alternate once or twice, I get the lowest order that the design formula allows, and a refusal if that's over the limit.
 3. Every section that I'm given is stable.
 4. I get back exactly as many samples as I put in.

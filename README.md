@@ -46,8 +46,8 @@ demo/main.stet is a longer program, which compares the two timings and prints th
 |-|-|
 | `sample_rate` | Samples per second. |
 | `keep`, `reject` | Lists of `Band.below(hz)`, `Band.between(from, to)` or `Band.above(hz)`, in any order. Nothing is promised about a frequency that's in neither. |
-| `ripple_db` | The most that a kept frequency may change. Even a steady level can lose this much. |
-| `reduction_db` | The least that a rejected frequency must lose. Each 20 dB divides it by ten. |
+| `ripple_db` | The most that a kept frequency may change, for a tone that has gone on for ever. Even a steady level can lose this much. |
+| `reduction_db` | The least that a rejected frequency must lose, for such a tone. Each 20 dB divides it by ten. |
 | `family` | `:butterworth`, the default, is smooth. `:chebyshev_1` and `:chebyshev_2` need a lower order, and ripple in the keep bands and the reject bands respectively. `:chebyshev_2` can leave some of an offset that you reject, as explained below. |
 | `timing` | `:forward`, the default, delays the recording. `:zero_delay` runs forward and backward, so that nothing moves in time. The ripple and the reduction describe the result either way. |
 | `max_order` | The limit on each block's order, from 1 to 100. The default is 32. |
@@ -156,7 +156,9 @@ To be exact, take a long recording whose samples all lie within A of some level,
 
 So 0.1 dB and 60 dB allow 0.0001. The count errs on the safe side. It measured about a fifth more than the least that would do, and up to about double for the loosest figures. With dozens of blocks or more, it measured from a third more to nearly triple.
 
-That holds even if you cut through a dropout. What's left of it is then bridged by a level in place of a line, so the count has `max_dropout` added to it, and a forward run's last `max_dropout` samples haven't settled either.
+The allowance holds even if you cut through a dropout. What's left of it is then bridged by a level in place of a line, so the count has `max_dropout` added to it, and a forward run's last `max_dropout` samples haven't settled either.
+
+**The ripple and the reduction describe a tone that has gone on for ever.** Whether it's kept or rejected, a settled sample may differ from that by the allowance times the tone's height, and by no more. So with 0.1 dB and 40 dB, a rejected tone of height 1 ends up at 0.01 or less, but its settled samples may be up to 0.011.
 
 A recording that's too short isn't refused, and you still get all of its samples. Its settled part `is_empty()`, and slicing by it gives no samples.
 
@@ -229,5 +231,6 @@ The filter:
 - Rounding noise stays small at the highest orders, and with edges near 0 Hz or half the sample rate.
 - A wild sample is forgotten once its ringing has died away, even if it's the first or the last.
 - Bridges and their refusals match a plain model, for every pattern of numbers, NaN and infinities up to seven samples, and for longer dropouts. A bridge stays between its ends, however large they are. `max_dropout` doesn't change the sections or the response.
+- A kept or rejected tone's settled samples are within the allowance of one that has gone on for ever.
 - Starting or stopping in a dropout keeps the settled samples within the allowance.
 - Settled samples keep within the allowance, even in the recording that a plain model finds to be the worst, and under a third of the count wouldn't do. That's tried for every shape, family and timing, at the highest orders, and for chains of up to forty blocks. A filter that's too slow to run to its end is only compared with a quicker one, or with a known count.
