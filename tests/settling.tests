@@ -2,8 +2,10 @@ import math { tau }
 import passband {
   Band, Family, Filter, Requirements, SettledPart, BlockShape, Timing, clean, design,
 }
+import random
 import ./cases {
-  drawn_evenly, drawn_with_many_bands, ecg, everyday, harmonics, noise, steepest, sway, with_edges,
+  comb, drawn_evenly, drawn_with_many_bands, ecg, everyday, harmonics, noise, steepest, sway,
+  with_edges,
 }
 import ./model { allowance, largest_difference }
 
@@ -148,11 +150,33 @@ test "so it is for a whole chain of blocks" {
   }))
 }
 
-// Their ringing mostly cancels, and the count can't allow for that.
+// Their ringing mostly cancels.
 test "so it is for forty harmonics, with the figures that allow the most" {
   set_time_limit(120s)
   wanted = Requirements { ..harmonics(40, 4100.0), ripple_db: 6.0, reduction_db: 6.1 }
   expect_fair_count(design(Requirements { ..wanted, timing: each(Timing.all) }))
+}
+
+test "so it is for a long row of notches, of any family and timing" {
+  set_time_limit(120s)
+  wanted = Requirements { ..comb(80, 2.0), family: each(Family.all), timing: each(Timing.all) }
+  expect_fair_count(design(wanted))
+}
+
+type Notches = Int where 2 <= it <= 24
+
+test "so it is for any such row, evenly spaced or not" (notches: Notches, seed: u64) {
+  set_time_limit(120s)
+  var rng = random.new(seed)
+  var wanted = comb(notches, 0.5 + 2.0 * rng.float())
+  (wanted.family, wanted.timing) = (Family.all[rng.below(3)], Timing.all[rng.below(2)])
+  unevenness = [0.0, 0.1, 1.0][rng.below(3)]
+  for edit band in wanted.reject {
+    shift = unevenness * rng.float()
+    band = Band.between(band.from + shift, band.to + shift)
+  }
+
+  expect_fair_count(design(wanted))
 }
 
 test "so it is for any chain that's quick enough to run to its end" (seed: u64) {

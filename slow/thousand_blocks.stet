@@ -1,0 +1,60 @@
+// Checks the settling counts of chains of 1,000 blocks, in the arrangement whose ringing cancels
+// most. It takes a few minutes, if it's optimized: `stet build slow/thousand_blocks.stet`.
+import passband { Band, Family, Filter, Requirements, Timing }
+
+// A tenth of what 6.1 dB of reduction leaves.
+const allowance = F64(10).pow(-6.1 / 20.0) / 10.0
+
+// Rejects within `width` of each odd multiple of 25 Hz, and keeps what's `gap` or more from them.
+fn comb(width: F64, gap: F64, family: Family, timing: Timing) -> Filter {
+  hums = List.filled_by(1000, index => 25.0 + 50.0 * F64(index))
+  var keep = [Band.below(25.0 - gap)] + hums.map(hz => Band.between(hz + gap, hz + 50.0 - gap))
+  keep[hums.size].to = F64.infinity()
+  passband.design(Requirements {
+    sample_rate: 100_000.0,
+    keep,
+    reject: hums.map(hz => Band.between(hz - width, hz + width)),
+    ripple_db: 6.0,
+    reduction_db: 6.1,
+    family,
+    timing,
+  })
+}
+
+// Returns the least count that's enough for one cut, from the response to a knock. Each sample
+// beyond the cut loses its weight to the guess: the end sample going forward, and with zero delay,
+// twice that less the sample's mirror image.
+fn least_count(filter: Filter) -> Int {
+  reach = 2 * filter.settling_count
+  knock = List.filled_by(2 * reach + 1, n => if n == reach { 1.0 } else { 0.0 })
+  weights = filter.apply(knock)[reach..]
+  var magnitudes = 0.0, total = 0.0
+  for distance, weight in reverse weights {
+    (magnitudes, total) = (magnitudes + weight.abs(), total + weight)
+    if filter.requirements.timing.passes * (magnitudes + total.abs()) > allowance {
+      return distance
+    }
+  }
+
+  0
+}
+
+fn main() -> u8 {
+  var code: u8 = 0
+  for timing in Timing.all {
+    // The last has blocks of order 1.
+    for (width, gap, family) in [
+      (1.0, 5.0, Family.chebyshev_1),
+      (1.0, 5.0, :chebyshev_2),
+      (1.0, 2.5, :butterworth),
+      (0.3, 20.0, :butterworth),
+    ] {
+      filter = comb(width, gap, family, timing)
+      (count, least) = (filter.settling_count, least_count(filter))
+      Console.print("{timing}, {family} of order {filter.order}: {count}, where {least} would do")
+      if not (least <= count <= 3 * least) { code = 1 }
+    }
+  }
+
+  code
+}
