@@ -1,7 +1,7 @@
 # Notes
 
 ## Open questions about the spec
-None.
+- May the settling count be over three times the least, where one block muffles another's much slower ringing to just under the allowance? The least count drops abruptly there, so only an exact sum of the filter's response could follow it, and that can take billions of samples. For now, the count errs on the safe side. Random chains only met this with a ripple of over 10 dB, and then about one in 10,000 did. A deliberate search also found it at ordinary ripples, with a narrow notch beyond a band-pass block's edge.
 
 ## Rules that must always hold
 1. However many bands I give, a tone that has gone on for ever changes by no more than my ripple if I keep it, and falls by at least my reduction if I reject it. Kept or rejected, a settled sample may differ from that by the allowance times the tone's height, and by no more.
@@ -33,7 +33,7 @@ None.
 - The settling count depends on the filter alone. It's the time that the sections take to settle, plus `max_dropout`. With zero delay, that many samples at each end are unsettled. Going forward, that many at the start are, and so are the last `max_dropout`.
 - The settled part depends on the filter and the recording's size alone, whether or not there's a dropout at an end.
 - The allowance is a tenth of the smaller of 10^(-reduction/20) and 1 - 10^(-ripple/20), for the figures that were asked for. It's multiplied by how far the samples stray from a level.
-- Before `max_dropout` is added, the settling count may be more than the least that would do, but shouldn't be over three times that. Beyond 10^16 samples, rounding blurs the poles, and it can be anything up to the greatest Int.
+- Before `max_dropout` is added, the settling count may be more than the least that would do, but shouldn't be over three times that, for any filter of up to 1,000 blocks. The open question has the one exception. Beyond 10^16 samples, rounding blurs the poles, and it can be anything up to the greatest Int.
 - A recording that's too short to settle isn't refused. Its settled part is empty, and starts and ends at 0.
 - A whole order usually does better than was asked. What's spare in each block is shared between the ripple and the reduction, so the coefficients differ from those of tools that meet the ripple exactly.
 - If a single filter's shapes tie for the fewest poles, a low-pass or high-pass comes first, and then a band-pass. A shape that rounding spoils is passed over.

@@ -36,7 +36,7 @@ fn main() {
   }
 
   trusted = cleaned.samples[settled.start..settled.end]
-  Console.print("{trusted.size} settled, from index {settled.start}")  // 1318 settled, from index 341
+  Console.print("{trusted.size} settled, from index {settled.start}")  // 1356 settled, from index 322
 }
 ```
 demo/main.stet is a longer program, which compares the two timings and prints the sections.
@@ -98,7 +98,7 @@ fn clean_ecg(recording: [F64]) -> List<F64> {
 }
 ```
 
-**This needs at least 13,029 samples, which is 26.1 seconds,** so it refuses a ten-second ECG. Drift is slow to tell from a heartbeat, and with zero delay, `settling_count` samples at each end are unsettled.
+**This needs at least 12,379 samples, which is 24.8 seconds,** so it refuses a ten-second ECG. Drift is slow to tell from a heartbeat, and with zero delay, `settling_count` samples at each end are unsettled.
 
 Reject bands with no keep band between them are one *group*. If your bands alternate more than twice, the filter is a chain of *blocks*, one for each group, from low frequencies to high. A block has one of the four shapes above. It keeps all of your keep bands, and rejects its own group by your whole reduction. The chain is one filter, whose sections, response, gain and settled part are those of the whole.
 
@@ -154,7 +154,7 @@ To be exact, take a long recording whose samples all lie within A of some level,
 - the part of a tone that your reduction leaves, 10^(-`reduction_db`/20)
 - the part that your ripple may take away, 1 - 10^(-`ripple_db`/20)
 
-So 0.1 dB and 60 dB allow 0.0001. The count errs on the safe side. It measured about a fifth more than the least that would do, and up to about double for the loosest figures. With dozens of blocks or more, it measured from a third more to nearly triple.
+So 0.1 dB and 60 dB allow 0.0001. The count errs on the safe side. It measured about a fifth more than the least that would do, and up to about double for the loosest figures. For a chain of up to 1,000 blocks, it's at most three times the least, and the worst that was measured at that length was 2.5. The excess grows slowly with the number of blocks, so a longer chain's count is still enough, but may be over triple. There's one rare exception at any length: if one block muffles another's much slower ringing to just under the allowance, the count may wait for that ringing, though it needn't.
 
 The allowance holds even if you cut through a dropout. What's left of it is then bridged by a level in place of a line, so the count has `max_dropout` added to it, and a forward run's last `max_dropout` samples haven't settled either.
 
@@ -233,4 +233,4 @@ The filter:
 - Bridges and their refusals match a plain model, for every pattern of numbers, NaN and infinities up to seven samples, and for longer dropouts. A bridge stays between its ends, however large they are. `max_dropout` doesn't change the sections or the response.
 - A kept or rejected tone's settled samples are within the allowance of one that has gone on for ever.
 - Starting or stopping in a dropout keeps the settled samples within the allowance.
-- Settled samples keep within the allowance, even in the recording that a plain model finds to be the worst, and under a third of the count wouldn't do. That's tried for every shape, family and timing, at the highest orders, and for chains of up to forty blocks. A filter that's too slow to run to its end is only compared with a quicker one, or with a known count.
+- Settled samples keep within the allowance, even in the recording that a plain model finds to be the worst, and under a third of the count wouldn't do. That's tried for every shape, family and timing, at the highest orders, and for chains of up to eighty blocks. A script checks a known count for 959 blocks, and slow/thousand_blocks.stet, which is run by hand, checks eight chains of 1,000. A filter that's too slow to run to its end is only compared with a quicker one, or with a known count.

@@ -1,5 +1,5 @@
 // Checks the settling counts of chains of 1,000 blocks, in the arrangement whose ringing cancels
-// most. It takes a few minutes, if it's optimized: `stet build slow/thousand_blocks.stet`.
+// most. It takes about ten minutes, if it's optimized: `stet build slow/thousand_blocks.stet`.
 import passband { Band, Family, Filter, Requirements, Timing }
 
 // A tenth of what 6.1 dB of reduction leaves.
@@ -25,7 +25,8 @@ fn comb(width: F64, gap: F64, family: Family, timing: Timing) -> Filter {
 // beyond the cut loses its weight to the guess: the end sample going forward, and with zero delay,
 // twice that less the sample's mirror image.
 fn least_count(filter: Filter) -> Int {
-  reach = 2 * filter.settling_count
+  // Zero delay is several times as slow on a recording that doesn't outlast its ringing.
+  reach = 4 * filter.settling_count
   knock = List.filled_by(2 * reach + 1, n => if n == reach { 1.0 } else { 0.0 })
   weights = filter.apply(knock)[reach..]
   var magnitudes = 0.0, total = 0.0

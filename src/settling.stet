@@ -49,23 +49,52 @@ fn allowance(wanted: Requirements) -> F64 {
 // Bounds what cutting a recording does to a sample that's `count` or more from each cut, if the
 // recording stays within 1 of some level.
 fn worst_change(terms: [Term], timing: Timing, count: F64) -> F64 {
-  terms.sum(term => {
-    tail = (term.log_size + count * term.log_fade).exp()
-    match timing {
-      // The guess is the first sample, which is within 2 of any other.
-      :forward => 2.0 * tail
+  magnitudes = tail_magnitudes(terms, count)
+  match timing {
+    // The samples past the cut can do anything, but the guess for them is one level.
+    :forward => magnitudes + terms.sum(term => term.signed_tail(count))
 
-      // Turned about an end, the stretch stays within 3 of the level. So does the long recording,
-      // which may end just after it. That's 6 for each end, and each further turn, at least
-      // 2 * count samples on, adds less than that again.
-      :zero_delay => 12.0 * tail / -(2.0 * count * term.log_fade).expm1()
+    // Turned about its ends, the stretch is its own samples or their opposites, plus a step of up
+    // to 2 at each turn. So is the long recording, which may end just after it. That's two of each
+    // for each end, and the turns are at least 2 * count samples apart.
+    :zero_delay => {
+      steps = terms.sum(term => term.signed_tail(count) / -(2.0 * count * term.log_fade).expm1())
+      4.0 * magnitudes + 8.0 * steps
     }
-  })
+  }
 }
 
-// Together, the terms size * fade^n bound the sum of the weights' magnitudes past the nth, on one
-// side. At high orders the sizes are huge and the powers tiny, so these are their logarithms.
-type Term { log_size: F64, log_fade: F64 }
+// Bounds the sum of the weights' magnitudes past the nth, on one side.
+//
+// Adding up the terms' tails is enough for a few. But poles that ring at different frequencies
+// can't stay in step, so a long chain's tails add up like the sides of a right triangle.
+fn tail_magnitudes(terms: [Term], n: F64) -> F64 {
+  var total = 0.0, squares = 0.0
+  for term in terms {
+    tail = term.tail(n)
+    total += tail
+    squares += term.crowding * tail * tail
+  }
+
+  min(total, squares.sqrt())
+}
+
+// One pole's part in the weights. At high orders the sizes are huge and the powers tiny, so these
+// are their logarithms.
+type Term {
+  log_size: F64,
+  log_fade: F64,
+  // The part of its tail that's left if the weights keep their signs. Ringing mostly cancels.
+  signed_share: F64,
+  // How many times its tail's square counts. It's 1 for a slowest pole with no other near it.
+  crowding: F64,
+}
+
+// Bounds the sum of its part's magnitudes past the nth weight, on one side.
+fn Term.tail(self, n: F64) -> F64 { (@log_size + n * @log_fade).exp() }
+
+// Bounds the magnitude of its part's sum, past the nth weight or any later one.
+fn Term.signed_tail(self, n: F64) -> F64 { @signed_share * @tail(n) }
 
 // The kth weight is the integral of H(z) z^(k-1) / (2 pi i) around the poles, where H is the
 // transfer function of all the passes. The path here is the outline of a small disc around each
@@ -77,19 +106,43 @@ fn tail_terms(sections: [Section], timing: Timing) -> List<Term> {
     poles: root.poles(section).map(pole => Disc.around(pole)),
   })
 
-  factors.flat_map(owner => owner.poles.map(disc => {
-    fade = disc.center.radius() + disc.reach
+  discs = factors.flat_map(factor => copy factor.poles)
+  slowest = discs.map(disc => disc.fade).max() else return []
+  discs.map(disc => {
+    Disc { center, reach, fade } = disc
     log_gain = factors.sum(factor => factor.greatest_gain(disc, timing).ln())
-    Term { log_size: log_gain + (disc.reach / (1.0 - fade)).ln(), log_fade: fade.ln() }
-  }))
+    Term {
+      log_size: log_gain + (reach / (1.0 - fade)).ln(),
+      log_fade: fade.ln(),
+      signed_share: (1.0 - fade) / (center.distance(Root { real: 1.0, imaginary: 0.0 }) - reach),
+      crowding: disc.crowding(discs, slowest),
+    }
+  })
 }
 
-type Disc { center: Root, reach: F64 }
+// No point of a disc is farther from 0 than its `fade`.
+type Disc { center: Root, reach: F64, fade: F64 }
 
 // It's always wide enough to hold the pole, wherever rounding has put the center.
 fn Disc.around(pole: Root) -> Disc {
   radius = pole.radius()
-  Disc { center: pole, reach: max(disc_share * radius * (1.0 - radius), 2.0 * F64.epsilon()) }
+  reach = max(disc_share * radius * (1.0 - radius), 2.0 * F64.epsilon())
+  Disc { center: pole, reach, fade: radius + reach }
+}
+
+// By Cauchy-Schwarz, (sum of |w[k]|)^2 is at most (sum of w[k]^2 / slowest^k) / (1 - slowest). Each
+// pair of points y and z on the path adds a geometric series to that sum, which comes to
+// 1 / (1 - y z / slowest). That's only large if they're slow and nearly conjugate. The pair's two
+// sizes multiply to no more than the mean of their squares, so each disc is charged for its own
+// square, once for every pair that it's in.
+fn Disc.crowding(self, discs: [Disc], slowest: F64) -> F64 {
+  scaled = Root { real: @center.real / slowest, imaginary: @center.imaginary / slowest }
+  series = discs.sum(other => {
+    apart = scaled.mirrored_distance(other.center) - (@reach + other.reach) / slowest
+    1.0 / max(apart, 1.0 - @fade / slowest * other.fade)
+  })
+
+  series * (1.0 - @fade).powi(2) / (1.0 - slowest)
 }
 
 // A section's transfer function, in factored form.
@@ -97,7 +150,7 @@ type Factor { scale: F64, zeros: [Root; 2], poles: List<Disc> }
 
 // Bounds the section's gain on the part of the disc's edge that's outside every other disc.
 fn Factor.greatest_gain(self, disc: Disc, timing: Timing) -> F64 {
-  Disc { center, reach } = disc
+  Disc { center, reach, .. } = disc
   var gain = @scale
   for zero in @zeros { gain *= center.distance(zero) + reach }
   for pole in @poles {

@@ -25,8 +25,9 @@ test "the terms bound the weights, even where poles coincide" {
 
   terms = tail_terms(sections, timing)
   for n in 1..200 {
-    bound = terms.sum(term => (term.log_size + F64(n) * term.log_fade).exp())
-    expect weights[..1000 - n].sum(weight => weight.abs()) <= bound
+    tail = weights[..1000 - n]
+    expect tail.sum(weight => weight.abs()) <= tail_magnitudes(terms, F64(n))
+    expect tail.sum().abs() <= terms.sum(term => term.signed_tail(F64(n)))
   }
 }
 

@@ -163,5 +163,5 @@ test "bands that alternate twice get one block, even where two would have fewer 
 
   expect filter.shape == :band_pass and filter.order == 6 and filter.poles() == 12
   expect filter.blocks == [Block { shape: :band_pass, order: 6 }]
-  expect filter.settling_count == 5345
+  expect filter.settling_count == 4941
 }
