@@ -191,12 +191,16 @@ pub fn weights(sections: [Section], timing: Timing, reach: Size) -> List<F64> {
 // Returns the recording of 1s and -1s whose middle sample is changed most by cleaning only those
 // from `first` to `last`. Each sample takes the sign of the weight that it loses by the cut.
 pub fn worst_recording(weights: [F64], timing: Timing, first: Int, last: Int) -> List<F64> {
+  lost_weights(weights, timing, first, last).map(weight => F64(1).copysign(weight))
+}
+
+pub fn lost_weights(weights: [F64], timing: Timing, first: Int, last: Int) -> List<F64> {
   var lost = copy weights
   for n, weight in weights {
     for (source, share) in guess(timing, first, last, n) { lost[source] -= share * weight }
   }
 
-  lost.map(weight => F64(1).copysign(weight))
+  lost
 }
 
 // Returns the samples of a stretch that stand in for sample n, with the share of each.

@@ -258,6 +258,34 @@ test "it makes no difference where I started or stopped recording" (
   expect settled_difference(filter, long, before, size) <= allowance(filter.requirements)
 }
 
+// Just past each cut, the long recording is turned about its own end, which may differ from the
+// stretch's by 2.
+test "nor does it in the worst long recording that ends just after the stretch" {
+  set_time_limit(120s)
+  (ripple_db, reduction_db) = each((6.0, 6.1), (0.5, 50.0))
+  wanted = Requirements {
+    ..everyday(each(BlockShape.all), each(Family.all)),
+    ripple_db,
+    reduction_db,
+    timing: :zero_delay,
+  }
+
+  filter = design(wanted)
+  count = filter.settling_count
+  weights = model.weights(filter.sections, :zero_delay, 4 * count + 5)
+  (first, last) = (weights.size / 2 - count, weights.size / 2 + count)
+  by_stretch = model.lost_weights(weights, :zero_delay, first, last)
+  for margin in [1, 2, 5] {
+    (start, end) = (first - margin, last + margin)
+    by_long = model.lost_weights(weights, :zero_delay, start, end)
+    long = List.filled_by(
+      end - start + 1,
+      n => F64(1).copysign(by_stretch[start + n] - by_long[start + n]),
+    )
+    expect settled_difference(filter, long, margin, 2 * count + 1) <= allowance(wanted)
+  }
+}
+
 test "a filter that outlasts any recording still cleans one, and none of it has settled" {
   // The first pole is within rounding of the unit circle, and the second is just clear of it.
   hz = each(1e-7, 5e-7)
