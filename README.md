@@ -51,7 +51,7 @@ demo/main.stet is a longer program, which compares the two timings and prints th
 | `family` | `:butterworth`, the default, is smooth. `:chebyshev_1` and `:chebyshev_2` need a lower order, and ripple in the keep bands and the reject bands respectively. `:chebyshev_2` can leave some of an offset that you reject, as explained below. |
 | `timing` | `:forward`, the default, delays the recording. `:zero_delay` runs forward and backward, so that nothing moves in time. The ripple and the reduction describe the result either way. |
 | `max_order` | The limit on each block's order, from 1 to 100. The default is 32. |
-| `max_dropout` | The longest run of NaN samples to bridge. It can't be negative, and the default is 0. |
+| `max_dropout` | The longest run of NaN samples to bridge. It can't be negative, and has no upper limit. The default is 0. |
 
 **A steady level,** such as a sensor's offset, is multiplied by the filter's gain at 0 Hz, with either timing. If you reject 0 Hz, the level goes altogether, rounding noise aside, unless the family is `:chebyshev_2` and the lowest block's order, `filter.blocks[0].order`, is even. Then you can only count on your reduction: with the ECG's 40 dB below, a steady 1013 comes out as 7.29. So if your offset is far larger than your signal, choose another family.
 
@@ -154,7 +154,7 @@ To be exact, take a long recording whose samples all lie within A of some level,
 - the part of a tone that your reduction leaves, 10^(-`reduction_db`/20)
 - the part that your ripple may take away, 1 - 10^(-`ripple_db`/20)
 
-So 0.1 dB and 60 dB allow 0.0001. The count errs on the safe side. It measured about a fifth more than the least that would do, and up to about double for the loosest figures. For a chain of up to 1,000 blocks, it's at most three times the least, and the worst that was measured at that length was 2.5. The excess grows slowly with the number of blocks, so a longer chain's count is still enough, but may be over triple. There's one rare exception at any length: if one block muffles another's much slower ringing to just under the allowance, the count may wait for that ringing, though it needn't.
+So 0.1 dB and 60 dB allow 0.0001. The count errs on the safe side. It measured about a fifth more than the least that would do, and up to about double for the loosest figures. For a chain of up to 1,000 blocks, it's at most three times the least, and the worst that was measured at that length was 2.5. The excess grows slowly with the number of blocks, so a longer chain's count is still enough, but may be over triple. There's one rare exception at any length: if one block muffles another's much slower ringing to just under the allowance, the count may wait for that ringing, though it needn't. It can then be over three times the least, but it's still enough.
 
 The allowance holds even if you cut through a dropout. What's left of it is then bridged by a level in place of a line, so the count has `max_dropout` added to it, and a forward run's last `max_dropout` samples haven't settled either.
 
