@@ -1,25 +1,10 @@
 // Checks the settling counts of chains of 1,000 blocks, in the arrangement whose ringing cancels
 // most. It takes about ten minutes, if it's optimized: `stet build slow/thousand_blocks.stet`.
-import passband { Band, Family, Filter, Requirements, Timing }
+import passband { Family, Filter, Requirements, Timing }
+import ../tests/notches { comb }
 
 // A tenth of what 6.1 dB of reduction leaves.
 const allowance = F64(10).pow(-6.1 / 20.0) / 10.0
-
-// Rejects within `width` of each odd multiple of 25 Hz, and keeps what's `gap` or more from them.
-fn comb(width: F64, gap: F64, family: Family, timing: Timing) -> Filter {
-  hums = List.filled_by(1000, index => 25.0 + 50.0 * F64(index))
-  var keep = [Band.below(25.0 - gap)] + hums.map(hz => Band.between(hz + gap, hz + 50.0 - gap))
-  keep[hums.size].to = F64.infinity()
-  passband.design(Requirements {
-    sample_rate: 100_000.0,
-    keep,
-    reject: hums.map(hz => Band.between(hz - width, hz + width)),
-    ripple_db: 6.0,
-    reduction_db: 6.1,
-    family,
-    timing,
-  })
-}
 
 // Returns the least count that's enough for one cut, from the response to a knock. Each sample
 // beyond the cut loses its weight to the guess: the end sample going forward, and with zero delay,
@@ -50,7 +35,7 @@ fn main() -> u8 {
       (1.0, 2.5, :butterworth),
       (0.3, 20.0, :butterworth),
     ] {
-      filter = comb(width, gap, family, timing)
+      filter = passband.design(Requirements { ..comb(1000, width, gap), family, timing })
       (count, least) = (filter.settling_count, least_count(filter))
       Console.print("{timing}, {family} of order {filter.order}: {count}, where {least} would do")
       if not (least <= count <= 3 * least) { code = 1 }

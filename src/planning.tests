@@ -1,12 +1,4 @@
-fn ecg() -> Requirements {
-  Requirements {
-    sample_rate: 500.0,
-    keep: [Band.between(0.7, 45.0), Band.between(55.0, 100.0)],
-    reject: [Band.below(0.1), Band.between(49.0, 51.0), Band.above(150.0)],
-    ripple_db: 0.5,
-    reduction_db: 40.0,
-  }
-}
+import ../tests/cases { ecg }
 
 test "each block gets its share, and an even part of the ripple that's left" {
   (wanted, total) = each(

@@ -1,17 +1,14 @@
 // Rejects all 959 harmonics of mains hum at 96,000 Hz, which takes too long to design in a test.
-import passband { Band, Requirements }
+import passband { Requirements }
+import ../tests/notches { harmonics }
 
 fn main() -> u8 {
-  hums = List.filled_by(959, index => 50.0 * F64(index + 1))
-  var keep = [Band.below(45.0)] + hums.map(hz => Band.between(hz + 5.0, hz + 45.0))
-  keep[hums.size].to = F64.infinity()
   filter = passband.design(Requirements {
-    sample_rate: 96_000.0,
-    keep,
-    reject: hums.map(hz => Band.between(hz - 1.0, hz + 1.0)),
+    ..harmonics(959, 96_000.0),
     ripple_db: 6.0,
     reduction_db: 6.1,
     family: :chebyshev_1,
+    timing: :forward,
   })
 
   // The owner worked out that the least count that would do is 55,680.

@@ -4,8 +4,9 @@ import passband {
   Band, Block, DesignError, Family, Filter, OrderTooHigh, Overlap, Requirements, clean, design,
 }
 import ./block_model
-import ./cases { ecg, harmonics }
+import ./cases { ecg }
 import ./model
+import ./notches { harmonics }
 
 fn orders(filter: Filter) -> List<Int> { filter.blocks.map(block => Int(block.order)) }
 

@@ -43,36 +43,6 @@ pub fn ecg() -> Requirements {
   }
 }
 
-// Rejects within 1 Hz of the first multiples of 50 Hz, and keeps all that's 5 Hz or more from them.
-pub fn harmonics(count: Size, sample_rate: F64) -> Requirements {
-  hums = List.filled_by(count, index => 50.0 * F64(index + 1))
-  var keep = [Band.below(45.0)] + hums.map(hz => Band.between(hz + 5.0, hz + 45.0))
-  keep[count].to = F64.infinity()
-  Requirements {
-    ..ecg(),
-    sample_rate,
-    keep,
-    reject: hums.map(hz => Band.between(hz - 1.0, hz + 1.0)),
-    timing: :zero_delay,
-  }
-}
-
-// Rejects within `width` of each odd multiple of 25 Hz, right up to half the sample rate. With no
-// notch missing from the row, their ringing cancels as completely as it can. The figures allow the
-// most, so the least count is at its shortest.
-pub fn comb(count: Size, width: F64) -> Requirements {
-  hums = List.filled_by(count, index => 25.0 + 50.0 * F64(index))
-  var keep = [Band.below(20.0)] + hums.map(hz => Band.between(hz + 5.0, hz + 45.0))
-  keep[count].to = F64.infinity()
-  Requirements {
-    sample_rate: 100.0 * F64(count),
-    keep,
-    reject: hums.map(hz => Band.between(hz - width, hz + width)),
-    ripple_db: 6.0,
-    reduction_db: 6.1,
-  }
-}
-
 // Widens the gaps between the bands until the highest order is enough.
 pub fn steepest(shape: BlockShape, family: Family, timing: Timing, low: F64, high: F64) -> Filter {
   var ratio = 1.001

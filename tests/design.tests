@@ -1,8 +1,9 @@
 import math { pi }
 import passband { Band, Family, Filter, Requirements, BlockShape, Timing, design }
 import ./block_model
-import ./cases { Drawn, drawn_evenly, drawn_with_many_bands, ecg, harmonics, everyday, with_edges }
+import ./cases { Drawn, drawn_evenly, drawn_with_many_bands, ecg, everyday, with_edges }
 import ./model
+import ./notches { harmonics }
 
 // These rules hold for a filter of any number of blocks.
 fn expect_as_measured(filter: Filter) {

@@ -1,8 +1,9 @@
 import math { tau }
 import passband { Band, Family, Requirements, BlockShape, design }
 import random
-import ./cases { harmonics, steepest, with_edges }
+import ./cases { steepest, with_edges }
 import ./model { largest_difference }
+import ./notches { harmonics }
 
 // In exact arithmetic, tripling the input would triple the output, so any difference is rounding.
 test "rounding adds less than a billionth, even at the highest orders" {

@@ -4,10 +4,10 @@ import passband {
 }
 import random
 import ./cases {
-  comb, drawn_evenly, drawn_with_many_bands, ecg, everyday, harmonics, noise, steepest, sway,
-  with_edges,
+  drawn_evenly, drawn_with_many_bands, ecg, everyday, noise, steepest, sway, with_edges,
 }
 import ./model { allowance, largest_difference }
+import ./notches { comb, harmonics }
 
 fn drift() -> Requirements {
   Requirements { ..sway(), keep: [Band.above(1.0)], reject: [Band.below(0.2)], reduction_db: 40.0 }
