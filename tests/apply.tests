@@ -1,7 +1,8 @@
 import math { pi }
 import passband { Band, Family, Filter, Requirements, BlockShape, Timing, design }
-import ./cases { drawn_evenly, everyday, noise }
-import ./model { largest_difference, tone }
+import ./cases { drawn_evenly, everyday }
+import ./model { largest_difference }
+import ./signals { noise, tone }
 
 test "the output is that of the difference equations, once they've settled on the first sample" (
   shape: BlockShape,
@@ -20,7 +21,7 @@ fn power(samples: [F64]) -> F64 { samples.sum(x => x * x) / F64(samples.size) }
 test "a tone comes out as loud as the response says" {
   filter = design(everyday(each(BlockShape.all), each(Family.all)))
   for hz in [10.0, 30.0, 60.0, 80.0, 100.0, 150.0] {
-    steady = filter.apply(tone(hz, 6000))[5000..]
+    steady = filter.apply(tone(hz, 1000.0, 6000))[5000..]
     expect (2.0 * power(steady)).sqrt().is_near(F64(10).pow(filter.gain_db(hz) / 20.0), 1e-7)
   }
 }
@@ -61,7 +62,9 @@ test "a recording of any length keeps it" {
     timing: each(Timing.all),
   })
 
-  for size in [0, 1, 2, 3, 63, 64, 65, 5000] { expect filter.apply(tone(70.0, size)).size == size }
+  for size in [0, 1, 2, 3, 63, 64, 65, 5000] {
+    expect filter.apply(tone(70.0, 1000.0, size)).size == size
+  }
 }
 
 test "silence after a knock ends in zeros, and not in slow subnormal numbers" {
@@ -117,7 +120,7 @@ test "clean holds to the caller's order limit, and reports a bad design before a
 
 test "clean designs and applies in one call, and passes on either kind of refusal" {
   wanted = Requirements { ..everyday(:band_stop, :chebyshev_2), timing: each(Timing.all) }
-  recording = tone(70.0, 100)
+  recording = tone(70.0, 1000.0, 100)
   cleaned = passband.clean(wanted, recording)
   expect cleaned.filter.requirements == wanted
   expect cleaned.filter.response == design(wanted).response

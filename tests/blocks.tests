@@ -1,5 +1,4 @@
 // Filters of several blocks, for the cases that the owner worked out.
-import math { tau }
 import passband {
   Band, Block, DesignError, Family, Filter, OrderTooHigh, Overlap, Requirements, clean, design,
 }
@@ -7,6 +6,7 @@ import ./block_model
 import ./cases { ecg }
 import ./model
 import ./notches { harmonics }
+import ./signals { mixture, tone }
 
 fn orders(filter: Filter) -> List<Int> { filter.blocks.map(block => Int(block.order)) }
 
@@ -28,17 +28,15 @@ test "an ECG gets a high-pass, a band-stop and a low-pass, with one pole fewer t
   model.expect_gains(filter.sections, wanted)
 }
 
-fn sine(hz: F64, index: Int) -> F64 { (tau * hz * F64(index) / 500.0).sin() }
-
 test "one call takes out drift, hum and hiss, wherever I started or stopped recording" {
-  recording =
-    List.filled_by(100_000, n => 1013.0 + [0.05, 10.0, 50.0, 200.0].sum(hz => sine(hz, n)))
+  recording = mixture(1013.0, [(0.05, 1.0), (10.0, 1.0), (50.0, 1.0), (200.0, 1.0)], 100_000)
+  heartbeat = tone(10.0, 500.0, recording.size)
   wanted = Requirements { ..ecg(), timing: :zero_delay }
   whole = clean(wanted, recording)
   (settled, gain) = (whole.settled_part(), F64(10).pow(whole.filter.gain_db(10.0) / 20.0))
   expect not settled.is_empty()
   for n in settled.start..settled.end {
-    expect whole.samples[n].is_near(gain * sine(10.0, n), 0.035)
+    expect whole.samples[n].is_near(gain * heartbeat[n], 0.035)
   }
 
   stretch = clean(wanted, recording[21_234..71_234])

@@ -64,13 +64,6 @@ pub fn steepest(shape: BlockShape, family: Family, timing: Timing, low: F64, hig
   }
 }
 
-// Returns samples that are spread evenly between -1 and 1.
-pub fn noise(seed: u64, size: Size) -> List<F64> {
-  var rng = random.new(seed), samples = List<F64>()
-  for _ in 0..size { samples.push(2.0 * rng.float() - 1.0) }
-  samples
-}
-
 type Gap = Int where 1 <= it <= 1000
 type Decade = Int where 0 <= it <= 3
 

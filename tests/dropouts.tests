@@ -1,15 +1,13 @@
 // Recordings that have lost some samples, for the cases that the owner worked out.
-import math { tau }
 import passband { DropoutLength, RecordingError, Requirements, Timing, clean, design }
-import ./cases { drawn_evenly, ecg, noise, sway }
+import ./cases { drawn_evenly, ecg, sway }
 import ./model { largest_difference }
+import ./signals { mixture, noise }
 
 const nan = F64.nan()
 const infinity = F64.infinity()
 
 fn allowing(max_dropout: DropoutLength) -> Requirements { Requirements { ..sway(), max_dropout } }
-
-fn sine(hz: F64, index: Int) -> F64 { (tau * hz * F64(index) / 500.0).sin() }
 
 test "a short dropout is bridged with either timing, in one call or two" {
   wanted = Requirements { ..allowing(each(3, Int.max_value())), timing: each(Timing.all) }
@@ -46,7 +44,7 @@ test "a recording of only NaN is refused, and an empty one isn't" {
 }
 
 test "three lost samples hardly dent a recording, and allowing them doesn't change the filter" {
-  whole = List.filled_by(2000, n => 9.81 + sine(2.0, n) + 0.3 * sine(50.0, n))
+  whole = mixture(9.81, [(2.0, 1.0), (50.0, 0.3)], 2000)
   var recording = copy whole
   for index in 700..=702 { recording[index] = nan }
 
@@ -58,7 +56,7 @@ test "three lost samples hardly dent a recording, and allowing them doesn't chan
 }
 
 test "an ECG that loses one sample in a thousand is cleaned by its three blocks" {
-  whole = List.filled_by(100_000, n => 1013.0 + sine(10.0, n) + sine(50.0, n))
+  whole = mixture(1013.0, [(10.0, 1.0), (50.0, 1.0)], 100_000)
   var recording = copy whole
   for index in 502..recording.size by 1000 { recording[index] = nan }
 

@@ -74,11 +74,6 @@ pub fn polynomial(family: Family, order: Int, x: F64) -> F64 {
   value
 }
 
-// Returns a sine wave of amplitude 1, at 1,000 samples a second.
-pub fn tone(hz: F64, size: Size) -> List<F64> {
-  List.filled_by(size, n => (2.0 * pi * (hz * F64(n) % 1000.0) / 1000.0).sin())
-}
-
 pub fn largest_difference(a: [F64], b: [F64]) -> F64 {
   require a.size == b.size
 

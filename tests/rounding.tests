@@ -1,29 +1,31 @@
-import math { tau }
-import passband { Band, Family, Requirements, BlockShape, design }
+import passband { Band, Family, Filter, Requirements, BlockShape, design }
 import random
 import ./cases { steepest, with_edges }
 import ./model { largest_difference }
 import ./notches { harmonics }
+import ./signals { noise, tone }
 
 // In exact arithmetic, tripling the input would triple the output, so any difference is rounding.
+fn rounding_noise(filter: Filter, recording: [F64]) -> F64 {
+  tripled = filter.apply(recording.map(x => 3.0 * x))
+  largest_difference(filter.apply(recording), tripled.map(x => x / 3.0))
+}
+
 test "rounding adds less than a billionth, even at the highest orders" {
   (low, high) = each((100.0, 200.0), (1.0, 300.0))
   filter = steepest(each(BlockShape.all), each(Family.all), :forward, low, high)
   expect filter.order >= 98
 
-  var rng = random.new(1), noise = List<F64>()
-  for _ in 0..10_000 { noise.push(rng.normal()) }
-  tripled = filter.apply(noise.map(x => 3.0 * x))
-  expect largest_difference(filter.apply(noise), tripled.map(x => x / 3.0)) < 1e-9
+  var rng = random.new(1), recording = List<F64>()
+  for _ in 0..10_000 { recording.push(rng.normal()) }
+  expect rounding_noise(filter, recording) < 1e-9
 }
 
 test "so it does in a chain of forty blocks" {
   set_time_limit(120s)
   filter =
     design(Requirements { ..harmonics(40, 8000.0), family: each(Family.all), timing: :forward })
-  recording = cases.noise(1, 10_000)
-  tripled = filter.apply(recording.map(x => 3.0 * x))
-  expect largest_difference(filter.apply(recording), tripled.map(x => x / 3.0)) < 1e-9
+  expect rounding_noise(filter, noise(1, 10_000)) < 1e-9
 }
 
 test "hum in a fast recording falls by the whole reduction, and isn't replaced by rounding noise" {
@@ -36,7 +38,7 @@ test "hum in a fast recording falls by the whole reduction, and isn't replaced b
     reduction_db: 240.0,
   })
 
-  hum = List.filled_by(2_000_000, n => (tau * F64(n % 20_000) / 20_000.0).sin())
+  hum = tone(50.0, 1e6, 2_000_000)
   left = largest_difference(filter.apply(hum).last_items(20_000), List.filled(20_000, 0.0))
   expect 20.0 * left.log10() <= -240.0
 }
@@ -50,7 +52,5 @@ test "rounding adds less than a trillionth, however near the edges are to 0 Hz o
   at = if each(false, true) { hz.reversed().map(it => 500.0 - it) } else { hz }
   filter = design(with_edges(shape, family, [at[0], at[1], at[2], at[3]]))
 
-  recording = model.tone(at[1], 200_000)
-  tripled = filter.apply(recording.map(x => 3.0 * x))
-  expect largest_difference(filter.apply(recording), tripled.map(x => x / 3.0)) < 1e-12
+  expect rounding_noise(filter, tone(at[1], 1000.0, 200_000)) < 1e-12
 }

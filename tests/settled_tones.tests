@@ -6,6 +6,7 @@ import passband {
 }
 import ./cases { drawn_evenly, drawn_with_many_bands, everyday }
 import ./model { allowance }
+import ./signals { tone }
 
 test "a rejected tone can be a little over my reduction just after it has settled" {
   wanted = Requirements {
@@ -17,7 +18,7 @@ test "a rejected tone can be a little over my reduction just after it has settle
     family: :chebyshev_2,
   }
 
-  cleaned = clean(wanted, List.filled_by(1000, n => (tau * 1540.0 * F64(n) / 8000.0).sin()))
+  cleaned = clean(wanted, tone(1540.0, 8000.0, 1000))
   SettledPart { start, end } = cleaned.settled_part()
   expect start <= 135 and cleaned.samples[135].is_near(-0.010052, 5e-7)
   expect cleaned.samples[start..end].all(x => x.abs() <= 0.011)
@@ -27,17 +28,15 @@ test "a rejected tone can be a little over my reduction just after it has settle
 // Returns the endless tone's gain in decibels, once the settled samples are found to follow it.
 fn settled_gain_db(filter: Filter, hz: F64, phase: F64) -> F64 {
   (wanted, height) = (filter.requirements, 3.0)
-  frequency = hz / wanted.sample_rate
-  (gain, shift) = model.endless_tone(filter.sections, wanted.timing, frequency)
+  (gain, shift) = model.endless_tone(filter.sections, wanted.timing, hz / wanted.sample_rate)
 
   size = 2 * filter.settling_count + 20
-  cleaned =
-    filter.apply(List.filled_by(size, n => height * (tau * frequency * F64(n) + phase).sin()))
+  cleaned = filter.apply(tone(hz, wanted.sample_rate, size, phase).map(x => height * x))
+  shifted = tone(hz, wanted.sample_rate, size, phase + shift)
   SettledPart { start, end } = filter.settled_part(size)
   expect start < end
   for n in start..end {
-    endless = gain * height * (tau * frequency * F64(n) + phase + shift).sin()
-    expect cleaned[n].is_near(endless, height * allowance(wanted))
+    expect cleaned[n].is_near(gain * height * shifted[n], height * allowance(wanted))
   }
 
   20.0 * gain.log10()

@@ -1,13 +1,11 @@
-import math { tau }
 import passband {
   Band, Family, Filter, Requirements, SettledPart, BlockShape, Timing, clean, design,
 }
 import random
-import ./cases {
-  drawn_evenly, drawn_with_many_bands, ecg, everyday, noise, steepest, sway, with_edges,
-}
+import ./cases { drawn_evenly, drawn_with_many_bands, ecg, everyday, steepest, sway, with_edges }
 import ./model { allowance, largest_difference }
 import ./notches { comb, harmonics }
+import ./signals { hum, noise }
 
 fn drift() -> Requirements {
   Requirements { ..sway(), keep: [Band.above(1.0)], reject: [Band.below(0.2)], reduction_db: 40.0 }
@@ -196,10 +194,6 @@ test "a filter that's ten thousand times as slow has that many times the count" 
   (quick, slow) = (design(wanted), design(Requirements { ..wanted, sample_rate: 1e7 }))
   expect slow.order == quick.order
   expect (F64(slow.settling_count) / F64(quick.settling_count)).is_near(1e4, 200.0)
-}
-
-fn hum(size: Size) -> List<F64> {
-  List.filled_by(size, n => (tau * 50.0 * F64(n) / 500.0).cos())
 }
 
 test "hum is gone from the settled part, which leaves out each end with zero delay" {

@@ -1,7 +1,7 @@
-import math { tau }
 import passband { Band, Family, Filter, Requirements, BlockShape, design }
-import ./cases { drawn_evenly, drawn_with_many_bands, everyday, noise, steepest, with_edges }
-import ./model { largest_difference, tone }
+import ./cases { drawn_evenly, drawn_with_many_bands, everyday, steepest, with_edges }
+import ./model { largest_difference }
+import ./signals { noise, tone }
 
 fn zero_delay(shape: BlockShape, family: Family) -> Filter {
   design(Requirements { ..everyday(shape, family), timing: :zero_delay })
@@ -79,7 +79,7 @@ test "a sensor's offset and drift fall by my reduction if 0 Hz is rejected, and 
 test "a tone is scaled as the response says, and isn't shifted, right up to its ends" {
   filter = zero_delay(each(BlockShape.all), each(Family.all))
   for hz in [10.0, 30.0, 60.0, 80.0, 100.0, 150.0] {
-    recording = tone(hz, 3001)
+    recording = tone(hz, 1000.0, 3001)
     gain = F64(10).pow(filter.gain_db(hz) / 20.0)
     expect largest_difference(filter.apply(recording), recording.map(x => gain * x)) < 1e-9
   }
@@ -144,7 +144,7 @@ test "a narrow notch takes the hum out of ten seconds of sound" {
     timing: :zero_delay,
   })
 
-  hum = List.filled_by(480_001, n => (tau * F64(n % 960) / 960.0).sin())
+  hum = tone(50.0, 48_000.0, 480_001)
   expect largest_difference(filter.apply(hum), List.filled(hum.size, 0.0)) <= 0.001
 }
 
