@@ -1,7 +1,7 @@
 // Requirements with any number of bands, in any arrangement.
-import passband { Band, Family, Filter, Requirements, BlockShape, design }
+import passband { Band, Family, Requirements, BlockShape, design }
 import ./cases { drawn_evenly }
-import ./model
+import ./model { pole_count }
 
 type Role = kept | rejected | free
 
@@ -136,7 +136,7 @@ test "the order limit refuses only if no shape is within it, and names the lowes
   plain = design(wanted)
   banded = design(Requirements { ..wanted, max_order: plain.order - 1 })
   expect (plain.shape, banded.shape) == (:low_pass, :band_stop)
-  expect poles(plain) < poles(banded)
+  expect pole_count(plain.sections) < pole_count(banded.sections)
 
   refusal = passband.OrderTooHigh { needed: banded.order, max_order: 1 }
   expect design(Requirements { ..wanted, max_order: 1 }) fails passband.DesignError.order_too_high(
@@ -154,10 +154,6 @@ test "a band that's too narrow for a band filter still gets a low-pass" {
   expect design(wanted).shape == :low_pass
 }
 
-fn poles(filter: Filter) -> Int {
-  filter.sections.sum(section => if section.a2 == 0.0 and section.b2 == 0.0 { 1 } else { 2 })
-}
-
 // The filter for all three bands shows what's enough for any two of them.
 test "asking for less never costs more poles, or gets a refusal" (seed: u64) {
   drawn = cases.Drawn { ..drawn_evenly(seed), shape: each(BlockShape.band_pass, :band_stop) }
@@ -168,7 +164,7 @@ test "asking for less never costs more poles, or gets a refusal" (seed: u64) {
     _ = outer.remove(dropped)
 
     filter = design(less)
-    expect poles(filter) <= poles(enough)
+    expect pole_count(filter.sections) <= pole_count(enough.sections)
     expect design(Requirements { ..less, max_order: enough.order }) succeeds
     if not drawn.is_cramped() { model.expect_gains(filter.sections, less) }
   }

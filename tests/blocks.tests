@@ -4,6 +4,7 @@ import passband {
 }
 import ./block_model
 import ./cases { ecg }
+import ./checks { expect_met_or_refused }
 import ./model
 import ./notches { harmonics }
 import ./signals { mixture, tone }
@@ -142,14 +143,7 @@ test "any numbers at all get a chain that meets them, or a refusal" (
     family,
   }
 
-  filter = design(wanted) catch _ { return }
-  for kept in model.sweep(wanted.keep, wanted.sample_rate, 50) {
-    expect filter.gain_db(kept).abs() <= wanted.ripple_db * 1.000001
-  }
-
-  for rejected in model.sweep(wanted.reject, wanted.sample_rate, 50) {
-    expect filter.gain_db(rejected) <= -wanted.reduction_db * 0.999999
-  }
+  expect_met_or_refused(wanted)
 }
 
 test "bands that alternate twice get one block, even where two would have fewer poles" {

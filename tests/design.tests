@@ -2,32 +2,9 @@ import math { pi }
 import passband { Band, Family, Filter, Requirements, BlockShape, Timing, design }
 import ./block_model
 import ./cases { Drawn, drawn_evenly, drawn_with_many_bands, ecg, everyday, with_edges }
+import ./checks { expect_as_measured, expect_met_or_refused }
 import ./model
 import ./notches { harmonics }
-
-// These rules hold for a filter of any number of blocks.
-fn expect_as_measured(filter: Filter) {
-  wanted = filter.requirements
-  var lowest = 0.0, highest = 0.0
-  for hz in model.sweep(wanted.keep, wanted.sample_rate, 200) {
-    (lowest, highest) = (min(lowest, filter.gain_db(hz)), max(highest, filter.gain_db(hz)))
-  }
-
-  // Rounded coefficients can lift a peak a hair above 0 dB, and that counts as ripple too.
-  expect highest - lowest <= wanted.ripple_db
-
-  expect highest - lowest <= filter.response.ripple_db + wanted.ripple_db / 100.0
-
-  for hz in model.sweep(wanted.reject, wanted.sample_rate, 200) {
-    expect filter.gain_db(hz) <= -wanted.reduction_db
-    expect filter.gain_db(hz) <= -filter.response.reduction_db + 1e-3
-  }
-
-  expect filter.sections.all(section => model.pole_radius(section) < 1.0)
-  poles =
-    filter.sections.sum(section => if section.a2 == 0.0 and section.b2 == 0.0 { 1 } else { 2 })
-  expect filter.poles() == poles
-}
 
 fn expect_sound(filter: Filter) {
   expect_as_measured(filter)
@@ -298,13 +275,5 @@ test "any numbers at all get a filter that meets them, or a refusal" (
     reduction_db: ripple_db.abs() + reduction_db.abs(),
   }
 
-  filter = design(wanted) catch _ { return }
-  expect filter.sections.all(section => section.a2.abs() < 1.0)
-  for hz in model.sweep(wanted.keep, wanted.sample_rate, 50) {
-    expect filter.gain_db(hz).abs() <= wanted.ripple_db * 1.000001
-  }
-
-  for hz in model.sweep(wanted.reject, wanted.sample_rate, 50) {
-    expect filter.gain_db(hz) <= -wanted.reduction_db * 0.999999
-  }
+  expect_met_or_refused(wanted)
 }

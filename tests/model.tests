@@ -22,6 +22,11 @@ pub fn pole_radius(section: Section) -> F64 {
   if discriminant < 0.0 { section.a2.sqrt() } else { half.abs() + discriminant.sqrt() }
 }
 
+// A first-order section has one pole, and any other has two.
+pub fn pole_count(sections: [Section]) -> Int {
+  sections.sum(section => if section.a2 == 0.0 and section.b2 == 0.0 { 1 } else { 2 })
+}
+
 // Says whether any filter of this family and order could meet the requirements. It uses no
 // closed formula, and searches for a band filter's best center.
 pub fn is_possible(wanted: Requirements, order: Int) -> Bool {
