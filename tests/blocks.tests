@@ -1,10 +1,11 @@
-// Filters of several blocks, for the cases that the owner worked out.
+// Chains, which are the filters for bands that alternate more than twice.
 import passband {
-  Band, Block, DesignError, Family, Filter, OrderTooHigh, Overlap, Requirements, clean, design,
+  Band, Block, DesignError, Family, Filter, OrderTooHigh, Overlap, Requirements, Timing, clean,
+  design,
 }
 import ./block_model
-import ./cases { ecg }
-import ./checks { expect_met_or_refused }
+import ./cases { drawn_with_many_bands, ecg }
+import ./checks { expect_as_measured, expect_met_or_refused }
 import ./model
 import ./notches { harmonics }
 import ./signals { mixture, tone }
@@ -99,6 +100,50 @@ test "forty harmonics take 306 poles" {
   model.expect_gains(filter.sections, filter.requirements)
 }
 
+fn expect_fair_blocks(wanted: Requirements) {
+  groups = block_model.groups(wanted)
+  (poles, total_db) = block_model.cheapest(wanted) else {
+    _ = design(wanted) catch :order_too_high(refusal) {
+      neediest = groups.max_by(group => group.least_share_db(wanted, wanted.max_order))
+      expect refusal.max_order == wanted.max_order and refusal.group == neediest?.band
+      expect refusal.needed is some(limit)
+        and groups.sum(group => group.least_share_db(wanted, limit)) <= wanted.ripple_db
+        and groups.sum(group => group.least_share_db(wanted, limit - 1)) > wanted.ripple_db
+      return
+    }
+
+    panic("no choice fits, so it should have been refused")
+  }
+
+  filter = design(wanted)
+  expect filter.shape == :several_blocks and filter.blocks.size == groups.size
+  expect filter.poles() == poles
+
+  var shares_db = 0.0
+  for i, block in filter.blocks {
+    shares_db += groups[i].share_db(wanted, block.shape, block.order)
+  }
+
+  expect shares_db.is_near(total_db, 1e-6 * total_db)
+  expect_as_measured(filter)
+  model.expect_gains(filter.sections, wanted)
+}
+
+test "many bands get the plain model's choice of blocks, or its refusal" (seed: u64) {
+  set_time_limit(120s)
+  expect_fair_blocks(drawn_with_many_bands(seed))
+}
+
+test "so do an ECG and hum, in every family and timing, and at any limit" {
+  set_time_limit(120s)
+  expect_fair_blocks(Requirements {
+    ..each(ecg(), harmonics(5, 1000.0)),
+    family: each(Family.all),
+    timing: each(Timing.all),
+    max_order: each(1..12),
+  })
+}
+
 test "shares that fit the ripple exactly are accepted, and any less costs a pole" {
   roomy = Requirements { ..ecg(), family: each(Family.all) }
   (poles, ripple_db) = block_model.cheapest(roomy) else panic("the ECG can be designed")
@@ -118,6 +163,31 @@ test "the limit that would do can be over 100, or too high to count" {
   (wanted.reject[0].to, wanted.keep[0].from) = (1e-323, 2e-323)
   endless = OrderTooHigh { needed: none, max_order: 32, group: Band.below(1e-323) }
   expect design(wanted) fails DesignError.order_too_high(endless)
+}
+
+// Each block's slopes move the peaks of the others' ripples.
+test "so they are for several blocks" {
+  set_time_limit(120s)
+  wanted = Requirements {
+    ..each(ecg(), harmonics(3, 400.0)),
+    family: each(Family.all),
+    reduction_db: each(10.0, 25.0, 40.0, 55.0),
+  }
+
+  filter = design(wanted)
+  kept = model.sweep(wanted.keep, wanted.sample_rate, 5000).map(hz => filter.gain_db(hz))
+  rejected = model.sweep(wanted.reject, wanted.sample_rate, 5000).map(hz => filter.gain_db(hz))
+  expect kept.min() is some(lowest) and -lowest <= filter.response.ripple_db + 1e-7
+  expect rejected.max() is some(highest) and -highest >= filter.response.reduction_db - 1e-6
+}
+
+test "the response follows the narrow slopes of every block" {
+  filter = design(Requirements { ..harmonics(9, 48_000.0), family: each(Family.all) })
+  sloping = filter.response.points.filter(point => -35.0 < point.gain_db < -1.0)
+  for hum in filter.requirements.reject {
+    expect sloping.count(point => hum.from - 4.0 < point.hz < hum.from) >= 5
+    expect sloping.count(point => hum.to < point.hz < hum.to + 4.0) >= 5
+  }
 }
 
 test "a chain that rounding spoils is refused" {

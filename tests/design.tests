@@ -1,10 +1,9 @@
+// Filters of one block. blocks.tests has those of several.
 import math { pi }
 import passband { Band, Family, Filter, Requirements, BlockShape, Timing, design }
-import ./block_model
-import ./cases { Drawn, drawn_evenly, drawn_with_many_bands, ecg, everyday, with_edges }
+import ./cases { Drawn, drawn_evenly, everyday, with_edges }
 import ./checks { expect_as_measured, expect_met_or_refused }
 import ./model
-import ./notches { harmonics }
 
 fn expect_sound(filter: Filter) {
   expect_as_measured(filter)
@@ -72,50 +71,6 @@ test "any requirements get a sound filter of the lowest order, or a fair refusal
 
 test "so do requirements that are spread evenly" (seed: u64) {
   expect_fair_outcome(drawn_evenly(seed))
-}
-
-fn expect_fair_blocks(wanted: Requirements) {
-  groups = block_model.groups(wanted)
-  (poles, total_db) = block_model.cheapest(wanted) else {
-    _ = design(wanted) catch :order_too_high(refusal) {
-      neediest = groups.max_by(group => group.least_share_db(wanted, wanted.max_order))
-      expect refusal.max_order == wanted.max_order and refusal.group == neediest?.band
-      expect refusal.needed is some(limit)
-        and groups.sum(group => group.least_share_db(wanted, limit)) <= wanted.ripple_db
-        and groups.sum(group => group.least_share_db(wanted, limit - 1)) > wanted.ripple_db
-      return
-    }
-
-    panic("no choice fits, so it should have been refused")
-  }
-
-  filter = design(wanted)
-  expect filter.shape == :several_blocks and filter.blocks.size == groups.size
-  expect filter.poles() == poles
-
-  var shares_db = 0.0
-  for i, block in filter.blocks {
-    shares_db += groups[i].share_db(wanted, block.shape, block.order)
-  }
-
-  expect shares_db.is_near(total_db, 1e-6 * total_db)
-  expect_as_measured(filter)
-  model.expect_gains(filter.sections, wanted)
-}
-
-test "many bands get the plain model's choice of blocks, or its refusal" (seed: u64) {
-  set_time_limit(120s)
-  expect_fair_blocks(drawn_with_many_bands(seed))
-}
-
-test "so do an ECG and hum, in every family and timing, and at any limit" {
-  set_time_limit(120s)
-  expect_fair_blocks(Requirements {
-    ..each(ecg(), harmonics(5, 1000.0)),
-    family: each(Family.all),
-    timing: each(Timing.all),
-    max_order: each(1..12),
-  })
 }
 
 test "every order up to 100 can be had, and no limit is higher" {
@@ -210,31 +165,6 @@ test "the measured ripple and reduction are the worst that a fine sweep finds" {
   rejected = model.sweep(wanted.reject, 1000.0, 5000).map(hz => filter.gain_db(hz))
   expect kept.min() is some(lowest) and filter.response.ripple_db.is_near(-lowest, 1e-9)
   expect rejected.max() is some(highest) and filter.response.reduction_db.is_near(-highest, 1e-9)
-}
-
-// Each block's slopes move the peaks of the others' ripples.
-test "so they are for several blocks" {
-  set_time_limit(120s)
-  wanted = Requirements {
-    ..each(ecg(), harmonics(3, 400.0)),
-    family: each(Family.all),
-    reduction_db: each(10.0, 25.0, 40.0, 55.0),
-  }
-
-  filter = design(wanted)
-  kept = model.sweep(wanted.keep, wanted.sample_rate, 5000).map(hz => filter.gain_db(hz))
-  rejected = model.sweep(wanted.reject, wanted.sample_rate, 5000).map(hz => filter.gain_db(hz))
-  expect kept.min() is some(lowest) and -lowest <= filter.response.ripple_db + 1e-7
-  expect rejected.max() is some(highest) and -highest >= filter.response.reduction_db - 1e-6
-}
-
-test "the response follows the narrow slopes of every block" {
-  filter = design(Requirements { ..harmonics(9, 48_000.0), family: each(Family.all) })
-  sloping = filter.response.points.filter(point => -35.0 < point.gain_db < -1.0)
-  for hum in filter.requirements.reject {
-    expect sloping.count(point => hum.from - 4.0 < point.hz < hum.from) >= 5
-    expect sloping.count(point => hum.to < point.hz < hum.to + 4.0) >= 5
-  }
 }
 
 test "the response's points rise from 0 to half the sample rate, and follow a narrow slope" {

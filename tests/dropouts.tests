@@ -1,6 +1,7 @@
-// Recordings that have lost some samples, for the cases that the owner worked out.
-import passband { DropoutLength, RecordingError, Requirements, Timing, clean, design }
+// Recordings that have lost some samples. settling.tests has what that does to the settled part.
+import passband { DropoutLength, Filter, RecordingError, Requirements, Timing, clean, design }
 import ./cases { drawn_evenly, ecg, sway }
+import ./dropout_model { bridged_sample, is_fault }
 import ./model { largest_difference }
 import ./signals { mixture, noise }
 
@@ -75,4 +76,43 @@ test "allowing dropouts changes neither the filter nor a recording that has none
   bridging = design(Requirements { ..wanted, max_dropout })
   expect bridging.sections == plain.sections and bridging.response == plain.response
   expect bridging.apply(noise(seed, 100)) == plain.apply(noise(seed, 100))
+}
+
+fn expect_as_model(filter: Filter, recording: [F64]) {
+  indexes = List.filled_by(recording.size, index => index)
+  max_dropout = filter.requirements.max_dropout
+  if indexes.find_where(index => is_fault(recording, max_dropout, index)) is some(first) {
+    expect filter.apply(recording) fails passband.RecordingError.not_finite(first)
+  } else {
+    expected = filter.apply(indexes.map(index => bridged_sample(recording, index)))
+    expect largest_difference(filter.apply(recording), expected) < 1e-9
+  }
+}
+
+// A high-pass lets a wrong guess through at once, where a low-pass would smooth it away.
+fn high_pass(timing: Timing, max_dropout: Size) -> Filter {
+  design(Requirements { ..sway(), keep: sway().reject, reject: sway().keep, timing, max_dropout })
+}
+
+test "every recording of up to seven numbers, NaN and infinities matches the model" {
+  filter = high_pass(each(Timing.all), each(0, 1, 2, 3, 7))
+  for size in 0..=7 {
+    for digits in 0..3.pow(size) {
+      expect_as_model(filter, List.filled_by(size, index => {
+        [F64(index * index + 1), F64.nan(), F64.infinity()][digits / 3.pow(index) % 3]
+      }))
+    }
+  }
+}
+
+test "so do recordings with longer dropouts" (
+  timing: Timing,
+  max_dropout: u8,
+  readings: List<(u8, i16)>,
+  lost_at_end: u8,
+) {
+  recording = readings.flat_map(((lost, reading)) => List.filled(lost, F64.nan()) + [F64(reading)])
+    + List.filled(lost_at_end, F64.nan())
+  expect_as_model(high_pass(timing, max_dropout), recording)
+  expect_as_model(high_pass(timing, 255), recording)
 }
