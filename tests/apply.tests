@@ -92,7 +92,7 @@ test "samples as large as 1e290 or as small as 1e-200 are cleaned like any other
   expect_any_scale(design(wanted) catch _ { return }, noise(seed, 300))
 }
 
-test "so they are with zero delay" {
+test "huge and tiny samples are cleaned like any others with zero delay" {
   wanted = Requirements { ..everyday(each(BlockShape.all), each(Family.all)), timing: :zero_delay }
   expect_any_scale(design(wanted), noise(1, 300))
 }

@@ -154,8 +154,11 @@ test "a band that's too narrow for a band filter still gets a low-pass" {
   expect design(wanted).shape == :low_pass
 }
 
-// The filter for all three bands shows what's enough for any two of them.
-test "asking for less never costs more poles, or gets a refusal" (seed: u64) {
+// The filter for all three bands shows what's enough for any two of them. That isn't so for a
+// chain, where one block may then have to do the work of two.
+test "leaving out a band filter's outer band never costs more poles, or gets a refusal" (
+  seed: u64,
+) {
   drawn = cases.Drawn { ..drawn_evenly(seed), shape: each(BlockShape.band_pass, :band_stop) }
   enough = design(drawn.requirements()) catch _ { return }
   for dropped in 0..2 {

@@ -134,7 +134,7 @@ test "many bands get the plain model's choice of blocks, or its refusal" (seed: 
   expect_fair_blocks(drawn_with_many_bands(seed))
 }
 
-test "so do an ECG and hum, in every family and timing, and at any limit" {
+test "an ECG and hum get the model's blocks or refusal, in every family and timing, at any limit" {
   set_time_limit(120s)
   expect_fair_blocks(Requirements {
     ..each(ecg(), harmonics(5, 1000.0)),
@@ -166,7 +166,7 @@ test "the limit that would do can be over 100, or too high to count" {
 }
 
 // Each block's slopes move the peaks of the others' ripples.
-test "so they are for several blocks" {
+test "a fine sweep of a chain finds nothing worse than its measured ripple and reduction" {
   set_time_limit(120s)
   wanted = Requirements {
     ..each(ecg(), harmonics(3, 400.0)),

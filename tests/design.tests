@@ -69,7 +69,9 @@ test "any requirements get a sound filter of the lowest order, or a fair refusal
   expect_fair_outcome(drawn)
 }
 
-test "so do requirements that are spread evenly" (seed: u64) {
+test "evenly spread requirements get a sound filter of the lowest order, or a fair refusal" (
+  seed: u64,
+) {
   expect_fair_outcome(drawn_evenly(seed))
 }
 

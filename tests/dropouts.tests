@@ -105,7 +105,7 @@ test "every recording of up to seven numbers, NaN and infinities matches the mod
   }
 }
 
-test "so do recordings with longer dropouts" (
+test "recordings with long dropouts are bridged or refused as the model says" (
   timing: Timing,
   max_dropout: u8,
   readings: List<(u8, i16)>,

@@ -105,7 +105,7 @@ test "a refusal that needs a limit over 100 says that there's none, whatever min
       + "the bands, or ask for more ripple or less reduction"
 }
 
-test "it says so from order 101, and names my own limit up to order 100" {
+test "a refusal says that no limit will do from order 101, and names my own up to order 100" {
   expect message(steep(48.88, 32))
     .starts_with("the requirements need order 101, but max_order can't be over 100:")
   expect message(steep(48.9, 32))
@@ -113,7 +113,7 @@ test "it says so from order 101, and names my own limit up to order 100" {
   expect design(steep(48.9, 100)).order == 100
 }
 
-test "it says so for a chain, and still names the group" {
+test "a chain's refusal says when no limit will do, and still names the group" {
   var wanted = ecg()
   wanted.keep[0].to = 48.95
   expect message(wanted)

@@ -21,7 +21,7 @@ test "rounding adds less than a billionth, even at the highest orders" {
   expect rounding_noise(filter, recording) < 1e-9
 }
 
-test "so it does in a chain of forty blocks" {
+test "rounding adds less than a billionth in a chain of forty blocks" {
   set_time_limit(120s)
   filter =
     design(Requirements { ..harmonics(40, 8000.0), family: each(Family.all), timing: :forward })

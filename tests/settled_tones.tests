@@ -59,7 +59,10 @@ test "a settled tone is within the allowance of what my ripple and reduction per
   expect_settled_tones(design(Requirements { ..wanted, timing: each(Timing.all) }), each(0.0, 1.5))
 }
 
-test "so it is for any filter or chain that's quick enough to run" (seed: u64, turn: u8) {
+test "a settled tone is within the allowance for any filter or chain that's quick enough to run" (
+  seed: u64,
+  turn: u8,
+) {
   set_time_limit(120s)
   wanted = each(drawn_evenly(seed).requirements(), drawn_with_many_bands(seed))
   filter = design(wanted) catch _ { return }

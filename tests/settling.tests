@@ -65,7 +65,7 @@ test "the count is from the least that would do to three times that" {
   expect least <= count <= 3 * least
 }
 
-test "so it is for a filter that takes hundreds of millions of samples" {
+test "the count is fair for a filter that takes hundreds of millions of samples" {
   filter = design(Requirements {
     ..sway(),
     sample_rate: 1e6,
@@ -78,7 +78,7 @@ test "so it is for a filter that takes hundreds of millions of samples" {
   expect 102_000_000 <= filter.settling_count <= 308_000_000
 }
 
-// The count is enough with one cut or two, and anything under a third of it is too few.
+// A fair count is enough with one cut or two, and anything under a third of it is too few.
 fn expect_fair_count(filter: Filter) {
   (wanted, count) = (filter.requirements, filter.settling_count)
   reach = 2 * count
@@ -107,7 +107,7 @@ test "the count is fair for every shape, family and timing, whichever figure set
   }))
 }
 
-test "so it is at the highest orders" {
+test "the count is fair at the highest orders" {
   set_time_limit(120s)
   (shape, family) = each((BlockShape.band_stop, Family.butterworth), (:low_pass, :chebyshev_2))
   filter = steepest(shape, family, each(Timing.all), 200.0, 350.0)
@@ -115,7 +115,7 @@ test "so it is at the highest orders" {
   expect_fair_count(filter)
 }
 
-test "so it is for a filter that hardly rings, with poles at or near 0" {
+test "the count is fair for a filter that hardly rings, with poles at or near 0" {
   (shape, family) = (each(BlockShape.all), each(Family.all))
   edges = match shape {
     :low_pass | :high_pass => [0.0, 10.0, each(400.0, 490.0), 0.0]
@@ -130,13 +130,13 @@ test "so it is for a filter that hardly rings, with poles at or near 0" {
   }))
 }
 
-test "so it is for any filter that's quick enough to run to its end" (seed: u64) {
+test "the count is fair for any filter that's quick enough to run to its end" (seed: u64) {
   set_time_limit(120s)
   filter = design(drawn_evenly(seed).requirements()) catch _ { return }
   if filter.settling_count <= 100_000 / filter.sections.size { expect_fair_count(filter) }
 }
 
-test "so it is for a whole chain of blocks" {
+test "the count is fair for a whole chain of blocks" {
   set_time_limit(120s)
   (ripple_db, reduction_db) = each((6.0, 6.1), (0.5, 40.0))
   expect_fair_count(design(Requirements {
@@ -149,13 +149,13 @@ test "so it is for a whole chain of blocks" {
 }
 
 // Their ringing mostly cancels.
-test "so it is for forty harmonics, with the figures that allow the most" {
+test "the count is fair for forty harmonics, with the figures that allow the most" {
   set_time_limit(120s)
   wanted = Requirements { ..harmonics(40, 4100.0), ripple_db: 6.0, reduction_db: 6.1 }
   expect_fair_count(design(Requirements { ..wanted, timing: each(Timing.all) }))
 }
 
-test "so it is for a long row of notches, of any family and timing" {
+test "the count is fair for a long row of notches, of any family and timing" {
   set_time_limit(120s)
   wanted = Requirements { ..comb(80, 2.0), family: each(Family.all), timing: each(Timing.all) }
   expect_fair_count(design(wanted))
@@ -163,7 +163,10 @@ test "so it is for a long row of notches, of any family and timing" {
 
 type Notches = Int where 2 <= it <= 24
 
-test "so it is for any such row, evenly spaced or not" (notches: Notches, seed: u64) {
+test "the count is fair for any row of notches, evenly spaced or not" (
+  notches: Notches,
+  seed: u64,
+) {
   set_time_limit(120s)
   var rng = random.new(seed)
   var wanted = comb(notches, 0.5 + 2.0 * rng.float())
@@ -177,7 +180,7 @@ test "so it is for any such row, evenly spaced or not" (notches: Notches, seed: 
   expect_fair_count(design(wanted))
 }
 
-test "so it is for any chain that's quick enough to run to its end" (seed: u64) {
+test "the count is fair for any chain that's quick enough to run to its end" (seed: u64) {
   set_time_limit(120s)
   filter = design(drawn_with_many_bands(seed)) catch :order_too_high(_) { return }
   if filter.settling_count <= 100_000 / filter.sections.size { expect_fair_count(filter) }
@@ -254,7 +257,7 @@ test "it makes no difference where I started or stopped recording" (
 
 // Just past each cut, the long recording is turned about its own end, which may differ from the
 // stretch's by 2.
-test "nor does it in the worst long recording that ends just after the stretch" {
+test "a stretch settles to the samples of the worst long recording that ends just after it" {
   set_time_limit(120s)
   (ripple_db, reduction_db) = each((6.0, 6.1), (0.5, 50.0))
   wanted = Requirements {
@@ -334,7 +337,7 @@ test "starting or stopping in a dropout makes no difference to the settled part"
   }
 }
 
-test "nor does it in a noisy recording that loses half of its samples" (
+test "a stretch settles to the whole's samples in a noisy recording that loses half of them" (
   shape: BlockShape,
   family: Family,
   timing: Timing,

@@ -46,14 +46,17 @@ test "a level is multiplied by the gain at 0 Hz, and falls by my reduction if I 
   expect_rule(design(drawn.requirements()) catch _ { return }, size)
 }
 
-test "so it is for any chain of blocks" (seed: u64, size: u8) {
+test "any chain multiplies a level by its gain at 0 Hz, and reduces one that I reject" (
+  seed: u64,
+  size: u8,
+) {
   wanted = Requirements { ..drawn_with_many_bands(seed), family: each(Family.all) }
   expect_rule(design(wanted) catch :order_too_high(_) { return }, size)
 }
 
 // Zero delay pads a recording that outlasts its filter's ringing, and solves a shorter one as a
 // cycle.
-test "so it is for every shape, at odd and even orders, in short recordings and long" {
+test "every shape multiplies a level by its gain at 0 Hz, at odd and even orders and any length" {
   filter = design(Requirements {
     ..cases.everyday(each(BlockShape.all), each(Family.all)),
     reduction_db: each(1.0, 10.0, 30.0, 50.0),

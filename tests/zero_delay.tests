@@ -48,7 +48,11 @@ test "the samples are the plain model's, at odd and even orders and any length" 
   }
 }
 
-test "so are those of any recording" (shape: BlockShape, family: Family, readings: List<i8>) {
+test "any recording's samples are the plain model's" (
+  shape: BlockShape,
+  family: Family,
+  readings: List<i8>,
+) {
   expect_like_model(zero_delay(shape, family), readings.map(reading => F64(reading) / 128.0), 1e-9)
 }
 
@@ -94,7 +98,7 @@ test "a knock spreads evenly to both sides of where it was" {
   expect largest_difference(cleaned, cleaned.reversed()) < 1e-12
 }
 
-test "a forward run delays the same knock" {
+test "a forward run delays a knock" {
   var recording = List.filled(100, 0.0)
   recording[50] = 1.0
   cleaned = design(everyday(:low_pass, each(Family.all))).apply(recording)
@@ -112,7 +116,7 @@ test "a recording of one or two samples keeps its level" {
   expect largest_difference(zero_delay(:low_pass, :butterworth).apply(recording), recording) < 1e-12
 }
 
-test "two passes share the work, so the order is lower" {
+test "two passes split the work, so the order is lower" {
   expect design(everyday(:low_pass, :butterworth)).order == 13
   expect zero_delay(:low_pass, :butterworth).order == 9
 }
@@ -159,19 +163,19 @@ test "the samples are the plain model's, however slowly the filter settles" {
   for size in [11, 41] { expect_like_model(filter, noise(1, size), 1e-5) }
 }
 
-test "so they are for any requirements" (seed: u64, size: u8) {
+test "the samples are the plain model's for any requirements" (seed: u64, size: u8) {
   wanted = Requirements { ..drawn_evenly(seed).requirements(), timing: :zero_delay }
   expect_like_model(design(wanted) catch _ { return }, noise(seed, size), 1e-5)
 }
 
-test "so they are for any chain of blocks" (seed: u64, size: u8) {
+test "the samples are the plain model's for any chain of blocks" (seed: u64, size: u8) {
   set_time_limit(120s)
   wanted = Requirements { ..drawn_with_many_bands(seed), timing: :zero_delay }
   filter = design(wanted) catch :order_too_high(_) { return }
   expect_like_model(filter, noise(seed, size), 1e-8)
 }
 
-test "so they are at every length, up to one that's padded" {
+test "the samples are the plain model's at every length, up to one that's padded" {
   set_time_limit(120s)
   filter = design(Requirements {
     ..everyday(:low_pass, :butterworth),
