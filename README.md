@@ -18,15 +18,15 @@ fn main() {
     sample_rate: 500.0,
     keep: [Band.below(5.0)],
     reject: [Band.above(20.0)],
-    ripple_db: 0.1,  // What's kept may change by about 1%.
+    ripple_db: 0.1,      // What's kept may change by about 1%.
     reduction_db: 60.0,  // What's rejected must fall to a thousandth.
     timing: :zero_delay,
   }
 
   cleaned = passband.clean(wanted, recording)
-  Console.print("order {cleaned.filter.order}")  // order 5
+  Console.print("order {cleaned.filter.order}")                           // order 5
   Console.print("{cleaned.filter.response.reduction_db.to_fixed(1)} dB")  // 71.1 dB
-  Console.print("{cleaned.samples.size} samples")  // 2000 samples
+  Console.print("{cleaned.samples.size} samples")                         // 2000 samples
 
   // Near its ends, the filter had to guess what lay beyond the recording.
   settled = cleaned.settled_part()
@@ -36,7 +36,9 @@ fn main() {
   }
 
   trusted = cleaned.samples[settled.start..settled.end]
-  Console.print("{trusted.size} settled, from index {settled.start}")  // 1356 settled, from index 322
+
+  // 1356 settled, from index 322
+  Console.print("{trusted.size} settled, from index {settled.start}")
 }
 ```
 demo/main.stet is a longer program, which compares the two timings and prints the sections.

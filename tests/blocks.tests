@@ -85,6 +85,41 @@ test "reject bands with no keep band between them share a block, of any shape th
     == [notch, notch]
 }
 
+test "a keep band between two notches saves me from a refusal" {
+  (below, between, above) = (Band.below(45.0), Band.between(55.0, 95.0), Band.above(105.0))
+  wanted = Requirements {
+    ..ecg(),
+    keep: [below, between, above],
+    reject: [Band.between(49.0, 51.0), Band.between(99.0, 101.0)],
+  }
+
+  filter = design(wanted)
+  expect filter.blocks == List.filled(2, Block { shape: :band_stop, order: 4 })
+  expect filter.poles() == 16
+
+  refusal = OrderTooHigh { needed: 46, max_order: 32, group: none }
+  expect design(Requirements { ..wanted, keep: [below, above] }) fails DesignError.order_too_high(
+    refusal
+  )
+}
+
+test "shares add up for notches that are far apart, so nine are refused where each is designed" {
+  wanted = Requirements { ..harmonics(9, 1000.0, gap: 1.2), timing: :forward }
+  for max_order in [32, 37] {
+    expect design(Requirements { ..wanted, max_order }) fails :order_too_high(OrderTooHigh {
+      needed: some(38),
+      ..,
+    })
+  }
+
+  filter = design(Requirements { ..wanted, max_order: 38 })
+  expect filter.blocks.map(block => block.shape) == List.filled(9, passband.BlockShape.band_stop)
+  expect filter.poles() == 676
+  for notch in wanted.reject {
+    expect design(Requirements { ..wanted, reject: [notch] }) succeeds
+  }
+}
+
 test "nine harmonics take 56 poles" {
   filter = design(harmonics(9, 1000.0))
   expect filter.blocks.all(block => block.shape is :band_stop) and filter.poles() == 56

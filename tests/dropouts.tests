@@ -3,7 +3,7 @@ import passband { DropoutLength, Filter, RecordingError, Requirements, Timing, c
 import ./cases { drawn_evenly, ecg, sway }
 import ./dropout_model { bridged_sample, is_fault }
 import ./model { largest_difference }
-import ./signals { mixture, noise }
+import ./signals { hum, mixture, noise }
 
 const nan = F64.nan()
 const infinity = F64.infinity()
@@ -65,6 +65,17 @@ test "an ECG that loses one sample in a thousand is cleaned by its three blocks"
   cleaned = clean(Requirements { ..wanted, max_dropout: 1 }, recording)
   expect cleaned.filter.blocks.size == 3 and cleaned.filter.poles() == 15
   expect largest_difference(cleaned.samples, clean(wanted, whole).samples) <= 0.09
+}
+
+test "regular dropouts turn rejected hum into a false level, all through the settled part" {
+  filter = design(allowing(1))
+  var recording = hum(5000)
+  settled = filter.settled_part(recording.size)
+  expect not settled.is_empty()
+  expect filter.apply(recording)[settled.start..settled.end].all(x => x.abs() < 0.00001)
+
+  for index in 5..recording.size by 10 { recording[index] = nan }
+  expect filter.apply(recording)[settled.start..settled.end].all(x => x.is_near(0.0191, 0.0001))
 }
 
 test "allowing dropouts changes neither the filter nor a recording that has none" (

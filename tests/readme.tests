@@ -1,12 +1,71 @@
-// README.md's ECG example, which callers copy as it stands.
-import passband { Band, Requirements }
+// README.md's examples, which callers copy as they stand.
+import math { tau }
+import passband { Band, Requirements, SettledPart }
 import system { FakeStdout }
-import ./cases { ecg }
+import ./cases { ecg, sway }
 
 const readme: Str = embed "../README.md"
 const this_file: Str = embed "readme.tests"
 
 with Console = FakeStdout.new()
+
+test "each example here is README.md's, word for word" {
+  examples = readme.split_text("```").filter_map(part => part.strip_prefix("stet\n"))
+  expect examples.size == 3
+
+  // A program imports the package by the name that it was added under.
+  for code in examples {
+    expect this_file.contains(
+      code.trim_prefix("import math \{ tau }\nimport signal/passband \{ Band, Requirements }\n")
+    )
+  }
+}
+
+fn main() {
+  // A slow sway at 2 Hz, with 50 Hz hum on top.
+  recording = List.filled_by(2000, n => {
+    seconds = F64(n) / 500.0
+    (tau * 2.0 * seconds).sin() + 0.3 * (tau * 50.0 * seconds).sin()
+  })
+
+  wanted = Requirements {
+    sample_rate: 500.0,
+    keep: [Band.below(5.0)],
+    reject: [Band.above(20.0)],
+    ripple_db: 0.1,      // What's kept may change by about 1%.
+    reduction_db: 60.0,  // What's rejected must fall to a thousandth.
+    timing: :zero_delay,
+  }
+
+  cleaned = passband.clean(wanted, recording)
+  Console.print("order {cleaned.filter.order}")                           // order 5
+  Console.print("{cleaned.filter.response.reduction_db.to_fixed(1)} dB")  // 71.1 dB
+  Console.print("{cleaned.samples.size} samples")                         // 2000 samples
+
+  // Near its ends, the filter had to guess what lay beyond the recording.
+  settled = cleaned.settled_part()
+  if settled.is_empty() {
+    Console.print("too short: it needs {2 * cleaned.filter.settling_count + 1} samples")
+    return
+  }
+
+  trusted = cleaned.samples[settled.start..settled.end]
+
+  // 1356 settled, from index 322
+  Console.print("{trusted.size} settled, from index {settled.start}")
+}
+
+test "the first example prints what its comments say" {
+  expect main() == 0
+  expect Console.out.utf8_lossy()
+    == "order 5\n71.1 dB\n2000 samples\n1356 settled, from index 322\n"
+}
+
+test "the first example's filter settles one of 645 samples, and none of 644" {
+  expect passband.clean(sway(), List.filled(645, 1.0)).settled_part()
+    == SettledPart { start: 322, end: 323 }
+  expect passband.clean(sway(), List.filled(644, 1.0)).settled_part().is_empty()
+}
 
 type TooShort { needed: Int }
 
@@ -51,11 +110,6 @@ test "a ten-second ECG is refused, and so is an empty one" {
   expect cleaned.samples.size == recording.size
 }
 
-test "the example here is README.md's, word for word" {
-  example = readme.split_text("```").first_where(part => part.contains("fn clean_ecg("))
-  expect example is some(code) and this_file.contains(code.trim_prefix("stet\n"))
-}
-
 fn least_size() -> Int {
   2 * passband.design(Requirements { ..ecg(), timing: :zero_delay }).settling_count + 1
 }
@@ -78,7 +132,27 @@ test "the length that I'm told gives one sample, and one fewer is refused" {
   expect_samples_or_refusal(least_size() - each(0, 1))
 }
 
-test "README.md gives that length, in samples and in seconds" {
+test "README.md gives the least length of an ECG, in samples and in seconds" {
   (samples, seconds) = (least_size().with_commas(), (F64(least_size()) / 500.0).to_fixed(1))
   expect readme.contains("at least {samples} samples, which is {seconds} seconds")
+}
+
+fn clean_wireless(recording: [F64]) -> List<F64> {
+  wanted = Requirements {
+    sample_rate: 500.0,
+    keep: [Band.below(5.0)],
+    reject: [Band.above(20.0)],
+    ripple_db: 0.1,
+    reduction_db: 60.0,
+    timing: :zero_delay,
+    max_dropout: 3,  // 1, 2, NaN, NaN, NaN, 10, 7 is cleaned as 1, 2, 4, 6, 8, 10, 7.
+  }
+
+  passband.clean(wanted, recording).samples
+}
+
+test "the wireless example bridges the dropout that its comment shows" {
+  nan = F64.nan()
+  expect clean_wireless([1.0, 2.0, nan, nan, nan, 10.0, 7.0])
+    == clean_wireless([1.0, 2.0, 4.0, 6.0, 8.0, 10.0, 7.0])
 }

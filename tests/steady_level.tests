@@ -1,6 +1,6 @@
 // What becomes of a sensor's offset.
-import passband { Band, BlockShape, Family, Filter, Requirements, Timing, design }
-import ./cases { Drawn, drawn_evenly, drawn_with_many_bands, ecg }
+import passband { Band, BlockShape, Family, Filter, Requirements, Shape, Timing, design }
+import ./cases { Drawn, drawn_evenly, drawn_with_many_bands, ecg, sway }
 
 const level = 1013.0
 
@@ -20,6 +20,25 @@ test "an ECG's offset goes altogether, unless its lowest block is an even Chebys
   filter = design(Requirements { ..ecg(), family, reduction_db, timing })
   expect filter.blocks[0].order == order
   expect_level(filter, 30_000, left, if left == 0.0 { 1e-9 } else { 5e-6 })
+}
+
+test "a level that's in neither list stays or goes, by which shape has fewer poles" {
+  (from, shape, order, left) = each((3.0, Shape.low_pass, 5, 9.81), (4.0, :band_pass, 2, 0.0))
+  filter = design(Requirements { ..sway(), keep: [Band.between(from, 5.0)] })
+  expect (filter.shape, filter.order) == (shape, order)
+  expect filter.apply(List.filled(5000, 9.81)).all(x => x.is_near(left, 1e-9))
+}
+
+test "Chebyshev 1 of even order scales a level that Butterworth keeps" {
+  (family, reduction_db, order, left) = each(
+    (Family.chebyshev_1, 50.0, 4, 985.6169),
+    (:chebyshev_1, 60.0, 5, level),
+    (:butterworth, 50.0, 5, level),
+  )
+
+  filter = design(Requirements { ..sway(), ripple_db: 0.5, reduction_db, family, timing: :forward })
+  expect filter.order == order
+  expect_level(filter, 3000, left, if left == level { 1e-9 } else { 5e-5 })
 }
 
 fn expect_rule(filter: Filter, size: Size) {
