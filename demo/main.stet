@@ -1,33 +1,40 @@
 // Recovers a slow sway from a sensor that also picks up a motor's shaking and mains hum.
 import math { tau }
-import passband { Band, Cleaned, Requirements, Timing }
+import passband { Band, Cleaned, Requirements, SettledPart, Timing }
 
 const sample_rate = 500.0
+
+type TooShort {}
 
 fn wave(hz: F64, index: Int) -> F64 { (tau * hz * F64(index) / sample_rate).sin() }
 
 fn main() {
   sway = List.filled_by(2000, n => 9.81 + wave(2.0, n))
   recording = List.filled_by(sway.size, n => sway[n] + 0.8 * wave(23.0, n) + 0.3 * wave(50.0, n))
-  Console.print(
-    "Away from its ends, the recording is off by up to {worst_error(recording, sway).to_fixed(3)}."
-  )
+  forward = passband.clean(requirements(:forward), recording)
+  zero_delay = passband.clean(requirements(:zero_delay), recording)
 
-  for timing in Timing.all {
-    wanted = Requirements {
-      sample_rate,
-      keep: [Band.below(5.0)],
-      reject: [Band.above(20.0)],
-      ripple_db: 0.1,
-      reduction_db: 60.0,
-      timing,
-    }
+  // For comparison, this is over the same samples as the zero-delay result's error.
+  before = worst_error(recording, sway, zero_delay.settled_part())
+  Console.print("Away from its ends, the recording is off by up to {before.to_fixed(3)}.")
 
-    cleaned = passband.clean(wanted, recording)
+  for cleaned in [forward, zero_delay] {
     describe(cleaned)
 
     // The forward run removes the shaking too. Its error is that the sway comes out late.
-    Console.print("  The result is off by up to {worst_error(cleaned.samples, sway).to_fixed(3)}.")
+    after = worst_error(cleaned.samples, sway, cleaned.settled_part())
+    Console.print("  The result is off by up to {after.to_fixed(3)}.")
+  }
+}
+
+fn requirements(timing: Timing) -> Requirements {
+  Requirements {
+    sample_rate,
+    keep: [Band.below(5.0)],
+    reject: [Band.above(20.0)],
+    ripple_db: 0.1,
+    reduction_db: 60.0,
+    timing,
   }
 }
 
@@ -45,9 +52,11 @@ fn describe(cleaned: Cleaned) {
   )
 }
 
-// It leaves out the ends, where a filter has to guess what lay beyond the recording.
-fn worst_error(samples: [F64], truth: [F64]) -> F64 {
+// Outside the settled part, a filter has to guess what lay beyond the recording.
+fn worst_error(samples: [F64], truth: [F64], settled: SettledPart) -> F64 {
+  if settled.is_empty() { fail TooShort {} }
+
   var worst = 0.0
-  for n in 250..samples.size - 250 { worst = max(worst, (samples[n] - truth[n]).abs()) }
+  for n in settled.start..settled.end { worst = max(worst, (samples[n] - truth[n]).abs()) }
   worst
 }
