@@ -6,7 +6,7 @@ pub module
 must only panic explicitly
 
 import ./src/block { Plan, whole_shape }
-import ./src/chain { filtered, is_all_finite, is_first_bad }
+import ./src/cleaning { filtered, is_all_finite, is_first_bad }
 import ./src/dropout { bridged, has_fault, is_first_fault, is_lost }
 import ./src/mapping { Mapping, alternates_too_often, choices, has_shape }
 import ./src/order {
@@ -29,7 +29,7 @@ pub type DropoutLength = requirements.DropoutLength
 pub type DesignError = requirements.DesignError
 pub type Overlap = requirements.Overlap
 pub type OrderTooHigh = requirements.OrderTooHigh
-pub type RecordingError = chain.RecordingError
+pub type RecordingError = cleaning.RecordingError
 pub type Shape = block.Shape
 pub type Block = block.Block
 pub type BlockShape = mapping.BlockShape
@@ -345,5 +345,5 @@ pub fn Filter.apply(self, recording: [F64]) -> List<F64> fails RecordingError {
     fails :not_finite(index) and is_first_bad(recording, index)
   }
 
-  chain.apply(@sections, @requirements.timing, @requirements.max_dropout, recording)
+  cleaning.apply(@sections, @requirements.timing, @requirements.max_dropout, recording)
 }

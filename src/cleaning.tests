@@ -1,0 +1,1 @@
+expect "{RecordingError.overflow}".contains("overflows an F64")
