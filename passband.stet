@@ -45,7 +45,7 @@ pub type Filter {
   pub readonly order: Order,
   // From low frequencies to high. A filter of a plain shape is its own one block.
   pub readonly blocks: List<Block>,
-  // The chain, in the order that samples go through it.
+  // In the order that samples go through them.
   pub readonly sections: List<Section>,
   pub readonly response: Response,
   // How many samples are unsettled at a recording's start, and with zero delay, at its end too.
@@ -123,28 +123,28 @@ pub fn design(wanted: Requirements) -> Filter fails DesignError {
 
   claim if succeeds { result.order <= wanted.max_order }
   claim if succeeds and not alternates_too_often(wanted) {
-    any edges in choices(wanted) {
-      result.blocks[0].shape == edges.shape
-        and is_lowest(result.order, formula_order(wanted, edges))
+    any mapping in choices(wanted) {
+      result.blocks[0].shape == mapping.shape
+        and is_lowest(result.order, formula_order(wanted, mapping))
     }
   }
 
   // If any shape gives a filter, I get one, and it has no more poles than that.
   claim if is_valid(wanted) {
-    every edges in choices(wanted) {
-      if build(wanted, edges) is some(other) { succeeds and result.poles() <= other.poles() }
+    every mapping in choices(wanted) {
+      if build(wanted, mapping) is some(other) { succeeds and result.poles() <= other.poles() }
     }
   }
 
   claim if is_valid(wanted) and not alternates_too_often(wanted) {
-    (fails :order_too_high(_)) == every edges in choices(wanted) {
-      not is_enough(wanted.max_order, formula_order(wanted, edges))
+    (fails :order_too_high(_)) == every mapping in choices(wanted) {
+      not is_enough(wanted.max_order, formula_order(wanted, mapping))
     }
   }
 
   claim if not alternates_too_often(wanted) and fails :order_too_high(refusal) {
-    any edges in choices(wanted) {
-      is_fair_refusal(refusal, formula_order(wanted, edges), wanted.max_order)
+    any mapping in choices(wanted) {
+      is_fair_refusal(refusal, formula_order(wanted, mapping), wanted.max_order)
     }
   }
 
@@ -192,40 +192,40 @@ pub fn design(wanted: Requirements) -> Filter fails DesignError {
 
   requirements.check(wanted)
   fitting = choices(wanted)
-  easiest = fitting.min_by(edges => formula_order(wanted, edges)) else {
+  easiest = fitting.min_by(mapping => formula_order(wanted, mapping)) else {
     // No one shape fits bands that alternate more than twice.
     return assemble(wanted, planning.plan(wanted)) else fail :beyond_precision
   }
 
-  prove every edges in fitting {
-    if is_enough(wanted.max_order, formula_order(wanted, edges)) {
+  prove every mapping in fitting {
+    if is_enough(wanted.max_order, formula_order(wanted, mapping)) {
       is_enough(wanted.max_order, formula_order(wanted, easiest))
     }
   } by {
     order.is_enough_for_less(
       wanted.max_order,
       formula_order(wanted, easiest),
-      formula_order(wanted, edges),
+      formula_order(wanted, mapping),
     )
   }
 
   // This refuses the requirements if even the easiest shape is over the limit.
   _ = lowest_order(formula_order(wanted, easiest), wanted.max_order)
 
-  filters = fitting.filter_map(edges => build(wanted, edges))
+  filters = fitting.filter_map(mapping => build(wanted, mapping))
   filters.min_by(filter => filter.poles()) else fail :beyond_precision
 }
 
 // Returns none if this shape needs too high an order, or if rounding spoils it.
-fn build(wanted: Requirements, edges: Mapping) -> Filter? {
+fn build(wanted: Requirements, mapping: Mapping) -> Filter? {
   claim if result is some(filter) {
     identical(filter.requirements, wanted)
-      and filter.blocks == [Block { shape: edges.shape, order: filter.order }]
-      and is_lowest(filter.order, formula_order(wanted, edges))
+      and filter.blocks == [Block { shape: mapping.shape, order: filter.order }]
+      and is_lowest(filter.order, formula_order(wanted, mapping))
   }
 
-  lowest = lowest_order(formula_order(wanted, edges), wanted.max_order) catch _ { return none }
-  assemble(wanted, [Plan { edges, order: lowest, ripple_db: wanted.ripple_db }])
+  lowest = lowest_order(formula_order(wanted, mapping), wanted.max_order) catch _ { return none }
+  assemble(wanted, [Plan { mapping, order: lowest, ripple_db: wanted.ripple_db }])
 }
 
 // Builds the blocks and chains them. Returns none if rounding spoils them.
@@ -244,11 +244,11 @@ fn assemble(wanted: Requirements, plans: [Plan]) -> Filter? {
       any block in blocks { block.order == highest }
     }
 
-    Plan { edges, order, ripple_db } = plan
+    Plan { mapping, order, ripple_db } = plan
     allotted.ripple_db = ripple_db
-    losses = balanced_losses(allotted, edges, order)
-    stages = prototype.stages(wanted.family, order, losses, edges.selectivity)
-    sections.append(stage.to_sections(stages, edges) catch _ { return none })
+    losses = balanced_losses(allotted, mapping, order)
+    stages = prototype.stages(wanted.family, order, losses, mapping.selectivity)
+    sections.append(stage.to_sections(stages, mapping) catch _ { return none })
     blocks.push(plan.block())
     highest = max(highest, order)
   }

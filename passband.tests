@@ -27,8 +27,8 @@ test "a peak that rounding has moved is still found" {
     },
   )
 
-  edges = choices(wanted)[0]
-  expect edges.shape is :low_pass | :high_pass
-  expect formula_order(wanted, edges) < F64(wanted.max_order)
-  expect build(wanted, edges) is none
+  mapping = choices(wanted)[0]
+  expect mapping.shape is :low_pass | :high_pass
+  expect formula_order(wanted, mapping) < F64(wanted.max_order)
+  expect build(wanted, mapping) is none
 }

@@ -3,7 +3,7 @@
 import ./requirements { Band, Requirements, is_valid }
 
 // Returns each group as the band from its lowest frequency to its highest, from low to high.
-pub fn groups(wanted: Requirements) -> List<Band> {
+pub fn groups_of(wanted: Requirements) -> List<Band> {
   claim if is_valid(wanted) { are_groups(result, wanted.reject, wanted.keep) }
 
   sorted = wanted.reject.sorted_by(band => band.from)

@@ -1,7 +1,7 @@
 fn band(from: F64, to: F64) -> Band { Band { from, to } }
 
 fn grouped(take reject: List<Band>) -> List<Band> {
-  groups(Requirements {
+  groups_of(Requirements {
     sample_rate: 500.0,
     keep: [band(55.0, 95.0), band(1.0, 45.0), band(60.0, 70.0)],
     reject,

@@ -24,25 +24,25 @@ fn unwarp(warped: F64, sample_rate: F64) -> F64 { warped.atan() / pi * sample_ra
 // Returns a mapping for each shape that fits. Nothing is asked of a frequency that's in no band, so
 // a band filter can often do the job of a low-pass or a high-pass.
 pub fn choices(wanted: Requirements) -> List<Mapping> {
-  claim every edges in result {
-    Mapping.of(wanted, edges.shape) is some(it) and identical(it, edges)
+  claim every mapping in result {
+    Mapping.of(wanted, mapping.shape) is some(it) and identical(it, mapping)
   }
 
   claim every shape: BlockShape {
     if Mapping.of(wanted, shape) is some(it) {
-      any edges in result { identical(it, edges) }
+      any mapping in result { identical(it, mapping) }
     }
   }
 
   claim if is_valid(wanted) { result.is_empty() == alternates_too_often(wanted) }
   claim if is_valid(wanted) {
-    every edges in result { has_shape(wanted, edges.shape) }
+    every mapping in result { has_shape(wanted, mapping.shape) }
   }
 
   claim if is_valid(wanted) {
     every shape: BlockShape {
       if has_shape(wanted, shape) {
-        any edges in result { edges.shape == shape }
+        any mapping in result { mapping.shape == shape }
       }
     }
   }
@@ -53,7 +53,7 @@ pub fn choices(wanted: Requirements) -> List<Mapping> {
 
 // Returns none if the shape doesn't fit. The requirements must have passed their check.
 pub fn Mapping.of(wanted: Requirements, shape: BlockShape) -> Mapping? {
-  claim if result is some(edges) { edges.shape == shape }
+  claim if result is some(mapping) { mapping.shape == shape }
   claim if is_valid(wanted) { (result is not none) == has_shape(wanted, shape) }
 
   rate = wanted.sample_rate

@@ -2,7 +2,7 @@ fn fitting(keep: List<Band>, reject: List<Band>) -> List<Mapping> {
   choices(Requirements { sample_rate: 1200.0, keep, reject, ripple_db: 1.0, reduction_db: 40.0 })
 }
 
-fn mapping(keep: List<Band>, reject: List<Band>) -> Mapping { fitting(keep, reject)[0] }
+fn first_fitting(keep: List<Band>, reject: List<Band>) -> Mapping { fitting(keep, reject)[0] }
 
 fn shapes(keep: List<Band>, reject: List<Band>) -> List<BlockShape> {
   fitting(keep, reject).map(it => it.shape)
@@ -22,18 +22,18 @@ test "the shapes that fit follow from where the bands lie" {
 
 // At 1200 samples a second, 200, 300 and 400 Hz warp to 1 / sqrt(3), 1 and sqrt(3).
 test "the selectivity is a ratio of warped frequencies" {
-  expect mapping([Band.below(200.0)], [Band.above(400.0)]).selectivity.is_near(3.0, 1e-12)
-  expect mapping([Band.above(400.0)], [Band.below(200.0)]).selectivity.is_near(3.0, 1e-12)
+  expect first_fitting([Band.below(200.0)], [Band.above(400.0)]).selectivity.is_near(3.0, 1e-12)
+  expect first_fitting([Band.above(400.0)], [Band.below(200.0)]).selectivity.is_near(3.0, 1e-12)
 
   // 100 and 500 Hz warp to 2 - sqrt(3) and 2 + sqrt(3). The tighter side decides.
   outer = each([Band.below(100.0), Band.above(550.0)], [Band.below(50.0), Band.above(500.0)])
-  expect mapping([band(200.0, 400.0)], copy outer[..]).selectivity.is_near(3.0, 1e-12)
-  expect mapping(copy outer[..], [band(200.0, 400.0)]).selectivity.is_near(3.0, 1e-12)
+  expect first_fitting([band(200.0, 400.0)], copy outer[..]).selectivity.is_near(3.0, 1e-12)
+  expect first_fitting(copy outer[..], [band(200.0, 400.0)]).selectivity.is_near(3.0, 1e-12)
 }
 
 test "unsorted, repeated and nested bands count by their nearest edges" {
-  plain = mapping([band(200.0, 300.0)], [Band.below(100.0), Band.above(400.0)])
-  scattered = mapping(
+  plain = first_fitting([band(200.0, 300.0)], [Band.below(100.0), Band.above(400.0)])
+  scattered = first_fitting(
     [band(280.0, 300.0), band(200.0, 250.0), band(210.0, 220.0), band(200.0, 250.0)],
     [band(400.0, 410.0), band(90.0, 100.0), Band.above(500.0), band(1.0, 2.0)],
   )

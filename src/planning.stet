@@ -1,7 +1,7 @@
 // Plans a filter for bands that alternate more than twice, with a block for each group.
 
 import ./block { Block, Plan }
-import ./group { alone, groups }
+import ./group { alone, groups_of }
 import ./mapping { BlockShape, Mapping, choices }
 import ./order { least_ripple_db }
 import ./requirements { Band, DesignError, OrderTooHigh, Requirements, is_valid }
@@ -19,31 +19,32 @@ pub fn plan(wanted: Requirements) -> List<Plan> fails DesignError {
     }
   }
 
-  bands = groups(wanted)
-  menus = bands.map(group => menu(wanted, group))
+  groups = groups_of(wanted)
+  menus = groups.map(group => menu(wanted, group))
   prove every other: List<Block> {
-    if fits(other, wanted) { is_choice(offers(other, wanted, bands), menus) }
+    if fits(other, wanted) { is_choice(offers(other, wanted, groups), menus) }
   }
 
-  choice = cheapest(menus, wanted.ripple_db) else fail :order_too_high(refusal(wanted, bands))
+  choice = cheapest(menus, wanted.ripple_db) else fail :order_too_high(refusal(wanted, groups))
 
   // An even split gives each block room for rounding, however small its share is.
   spare_db = (wanted.ripple_db - total_db(choice)) / F64(choice.size)
   plans = List.filled_by(choice.size, index => {
     Offer { block, share_db } = choice[index]
-    edges = Mapping.of(alone(wanted, bands[index]), block.shape) else panic("its menu offered it")
-    Plan { edges, order: block.order, ripple_db: share_db + spare_db }
+    mapping =
+      Mapping.of(alone(wanted, groups[index]), block.shape) else panic("its menu offered it")
+    Plan { mapping, order: block.order, ripple_db: share_db + spare_db }
   })
 
   spec blocks = plans.map(it => it.block())
   prove every i in 0..choice.size {
-    blocks[i] == choice[i].block and is_offered(choice[i], wanted, bands[i])
+    blocks[i] == choice[i].block and is_offered(choice[i], wanted, groups[i])
   }
 
-  prove identical(offers(blocks, wanted, bands), choice)
+  prove identical(offers(blocks, wanted, groups), choice)
   prove every other: List<Block> {
-    if other.size == bands.size {
-      poles_of(offers(other, wanted, bands)) == other.sum(block => block.poles())
+    if other.size == groups.size {
+      poles_of(offers(other, wanted, groups)) == other.sum(block => block.poles())
     }
   }
 
@@ -57,29 +58,30 @@ fn menu(wanted: Requirements, group: Band) -> List<Offer> {
     if is_allowed(block, wanted, group) { is_on(result, offer_of(block, wanted, group)) }
   }
 
-  choices(alone(wanted, group)).flat_map(edges => List.filled_by(wanted.max_order, index => Offer {
-    block: Block { shape: edges.shape, order: index + 1 },
-    share_db: least_ripple_db(wanted, edges, index + 1),
-  }))
+  choices(alone(wanted, group))
+    .flat_map(mapping => List.filled_by(wanted.max_order, index => Offer {
+      block: Block { shape: mapping.shape, order: index + 1 },
+      share_db: least_ripple_db(wanted, mapping, index + 1),
+    }))
 }
 
-fn refusal(wanted: Requirements, bands: [Band]) -> OrderTooHigh {
-  proved require identical(bands, groups(wanted)) and not bands.is_empty()
+fn refusal(wanted: Requirements, groups: [Band]) -> OrderTooHigh {
+  proved require identical(groups, groups_of(wanted)) and not groups.is_empty()
   claim is_fair_to_groups(result, wanted)
 
   max_order = wanted.max_order
   highest_refused = max_order + (Int.max_value() - max_order).partition_point(extra => {
     limit = max_order + extra + 1
-    not (bands.sum(group => least_share_db(wanted, group, limit)) <= wanted.ripple_db)
+    not (groups.sum(group => least_share_db(wanted, group, limit)) <= wanted.ripple_db)
   })
 
-  group = bands.max_by(group => least_share_db(wanted, group, max_order))
+  group = groups.max_by(group => least_share_db(wanted, group, max_order))
   OrderTooHigh { needed: highest_refused.checked_add(1), max_order, group }
 }
 
 // A higher order never needs more, so the least share is that of some shape at the limit itself.
 fn least_share_db(wanted: Requirements, group: Band, limit: Int) -> F64 {
-  shares = choices(alone(wanted, group)).map(edges => least_ripple_db(wanted, edges, limit))
+  shares = choices(alone(wanted, group)).map(mapping => least_ripple_db(wanted, mapping, limit))
   shares.min() else panic("a shape fits any one group")
 }
 
@@ -87,10 +89,10 @@ fn least_share_db(wanted: Requirements, group: Band, limit: Int) -> F64 {
 
 // There's a block for each group, and their shares add up to no more than the ripple.
 pub spec fn fits(blocks: [Block], wanted: Requirements) -> Bool {
-  bands = groups(wanted)
-  blocks.size == bands.size
-    and (every i in 0..blocks.size { is_allowed(blocks[i], wanted, bands[i]) })
-    and shares_of(offers(blocks, wanted, bands)) <= wanted.ripple_db
+  groups = groups_of(wanted)
+  blocks.size == groups.size
+    and (every i in 0..blocks.size { is_allowed(blocks[i], wanted, groups[i]) })
+    and shares_of(offers(blocks, wanted, groups)) <= wanted.ripple_db
 }
 
 // They have fewer poles than the others, or as many and shares that add up to no more.
@@ -98,8 +100,8 @@ pub spec fn is_no_dearer(blocks: [Block], others: [Block], wanted: Requirements)
   (poles, rival) = (blocks.sum(block => block.poles()), others.sum(block => block.poles()))
   poles < rival
     or poles == rival
-      and shares_of(offers(blocks, wanted, groups(wanted)))
-        <= shares_of(offers(others, wanted, groups(wanted)))
+      and shares_of(offers(blocks, wanted, groups_of(wanted)))
+        <= shares_of(offers(others, wanted, groups_of(wanted)))
 }
 
 // The refusal names the caller's own limit, a higher one if any, and one of her groups.
@@ -107,7 +109,7 @@ pub spec fn is_fair_to_groups(refused: OrderTooHigh, wanted: Requirements) -> Bo
   refused.max_order == wanted.max_order
     and (if refused.needed is some(limit) { limit > wanted.max_order })
     and refused.group is some(named)
-    and any group in groups(wanted) { identical(group, named) }
+    and any group in groups_of(wanted) { identical(group, named) }
 }
 
 spec fn is_allowed(block: Block, wanted: Requirements, group: Band) -> Bool {
@@ -118,12 +120,12 @@ spec fn is_offered(offer: Offer, wanted: Requirements, group: Band) -> Bool {
   is_allowed(offer.block, wanted, group) and identical(offer, offer_of(offer.block, wanted, group))
 }
 
-spec fn offers(blocks: [Block], wanted: Requirements, bands: [Band]) -> [Offer] {
-  range_list(0, min(blocks.size, bands.size)).map(i => offer_of(blocks[i], wanted, bands[i]))
+spec fn offers(blocks: [Block], wanted: Requirements, groups: [Band]) -> [Offer] {
+  range_list(0, min(blocks.size, groups.size)).map(i => offer_of(blocks[i], wanted, groups[i]))
 }
 
 spec fn offer_of(block: Block, wanted: Requirements, group: Band) -> Offer {
-  edges = Mapping.of(alone(wanted, group), block.shape)
+  mapping = Mapping.of(alone(wanted, group), block.shape)
     else return Offer { block, share_db: F64.infinity() }
-  Offer { block, share_db: least_ripple_db(wanted, edges, block.order) }
+  Offer { block, share_db: least_ripple_db(wanted, mapping, block.order) }
 }

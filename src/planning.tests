@@ -10,7 +10,7 @@ test "each block gets its share, and an even part of the ripple that's left" {
   expect plans.map(it => it.order) == [3, 3, 6]
   expect plans.sum(it => it.ripple_db).is_near(0.5, 1e-15)
   for it in plans {
-    spare_db = it.ripple_db - least_ripple_db(wanted, it.edges, it.order)
+    spare_db = it.ripple_db - least_ripple_db(wanted, it.mapping, it.order)
     expect (0.5 - 3.0 * spare_db).is_near(total, 0.0005)
   }
 }

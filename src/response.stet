@@ -1,10 +1,10 @@
-// Measures what a chain of sections really does, from its rounded coefficients.
+// Measures what a filter's sections really do, from their rounded coefficients.
 
 import math { pi }
 import ./block { Plan }
 import ./mapping { Mapping }
 import ./requirements { Band, Order, Requirements }
-import ./section { Section, chain_gain_db }
+import ./section { Section, pass_gain_db }
 
 // The gain is minus infinity where nothing gets through.
 pub data Point { hz: F64, gain_db: F64 }
@@ -159,7 +159,7 @@ fn climb(
 
 // Returns the gain of all the passes together.
 pub fn total_gain_db(sections: [Section], wanted: Requirements, hz: F64) -> F64 {
-  wanted.timing.passes * chain_gain_db(sections, (hz % wanted.sample_rate) / wanted.sample_rate)
+  wanted.timing.passes * pass_gain_db(sections, (hz % wanted.sample_rate) / wanted.sample_rate)
 }
 
 // The worst gain in a band is at one of its ends or at the peak of a ripple.
@@ -182,7 +182,7 @@ fn band_ends(wanted: Requirements) -> List<F64> {
 fn frequencies(wanted: Requirements, plans: [Plan]) -> List<F64> {
   rate = wanted.sample_rate
   List.filled_by(even_steps + 1, step => rate / 2.0 * (F64(step) / F64(even_steps)))
-    + plans.flat_map(plan => block_frequencies(plan.edges, plan.order, rate))
+    + plans.flat_map(plan => block_frequencies(plan.mapping, plan.order, rate))
 }
 
 fn block_frequencies(mapping: Mapping, order: Order, rate: F64) -> List<F64> {

@@ -27,7 +27,7 @@ test "a filter's one worst gain is found, wherever it has moved between the meas
       Requirements { ..loose, reduction_db: 10.0 * F64(48.5 * 48.5 + 1.0).log10() / slack }
     }
 
-    plan = Plan { edges: planned, order: 4, ripple_db: wanted.ripple_db }
+    plan = Plan { mapping: planned, order: 4, ripple_db: wanted.ripple_db }
     expect measure(sections, wanted, [plan]).meets(wanted, sections) == (slack > 1.0)
   }
 }

@@ -1,5 +1,5 @@
 import math { tau }
-import ./section { chain_gain_db }
+import ./section { pass_gain_db }
 
 test "distances to the roots give the section's gain, forward or backward" {
   (a1, a2) = (F64(each(-9..10)) / 5.0, F64(each(-4..5)) / 5.0)
@@ -16,7 +16,7 @@ test "distances to the roots give the section's gain, forward or backward" {
     }
 
     for gain in [forward, backward] {
-      expect (20.0 * gain.log10()).is_near(chain_gain_db([section], frequency), 1e-9)
+      expect (20.0 * gain.log10()).is_near(pass_gain_db([section], frequency), 1e-9)
     }
   }
 }

@@ -52,9 +52,9 @@ pub fn Section.sharpness(self) -> F64 {
   ((1.0 + @a1 + @a2) * (1.0 - @a1 + @a2)).abs().sqrt() / (2.0 * (1.0 - @a2))
 }
 
-// Returns the gain of a chain of sections, at a frequency in cycles per sample. It's minus infinity
-// where nothing gets through.
-pub fn chain_gain_db(sections: [Section], frequency: F64) -> F64 {
+// Returns the gain of one pass through the sections, at a frequency in cycles per sample. It's
+// minus infinity where nothing gets through.
+pub fn pass_gain_db(sections: [Section], frequency: F64) -> F64 {
   (sine, cosine) = ((pi * frequency).sin(), (pi * (0.5 - frequency)).sin())
   var total = 0.0
   for section in sections {

@@ -35,13 +35,13 @@ fn plain_power(c: [F64; 3], angle: F64) -> F64 {
   real * real + imaginary * imaginary
 }
 
-test "the gain is that of the transfer function, and a chain's gains add up" {
+test "the gain is that of the transfer function, and several sections' gains add up" {
   (b, a) = ([0.3, -0.2, 0.7], [1.0, -0.9, 0.5])
   frequency = F64(each(0..11)) / 20.0
   angle = 2.0 * pi * frequency
   expected = 10.0 * (plain_power(b, angle) / plain_power(a, angle)).log10()
-  expect chain_gain_db([Section(b, a)], frequency).is_near(expected, 1e-12)
-  expect chain_gain_db([Section(b, a), Section(b, a)], frequency).is_near(2.0 * expected, 1e-12)
+  expect pass_gain_db([Section(b, a)], frequency).is_near(expected, 1e-12)
+  expect pass_gain_db([Section(b, a), Section(b, a)], frequency).is_near(2.0 * expected, 1e-12)
 }
 
 test "the gain keeps its digits next to 0 and half the sample rate" {
@@ -49,10 +49,10 @@ test "the gain keeps its digits next to 0 and half the sample rate" {
   expected = 40.0 * (2.0 * pi * tiny).log10()
   (rising, falling) =
     (Section([1.0, -2.0, 1.0], [1.0, 0.0, 0.0]), Section([1.0, 2.0, 1.0], [1.0, 0.0, 0.0]))
-  expect chain_gain_db([rising], tiny).is_near(expected, 1e-9)
-  expect chain_gain_db([falling], 0.5 - tiny).is_near(expected, 1e-9)
-  expect chain_gain_db([rising], 0.0) == -F64.infinity()
-  expect chain_gain_db([falling], 0.5) == -F64.infinity()
+  expect pass_gain_db([rising], tiny).is_near(expected, 1e-9)
+  expect pass_gain_db([falling], 0.5 - tiny).is_near(expected, 1e-9)
+  expect pass_gain_db([rising], 0.0) == -F64.infinity()
+  expect pass_gain_db([falling], 0.5) == -F64.infinity()
 }
 
 test "the time constant is that of the slower pole" {

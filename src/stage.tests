@@ -1,6 +1,6 @@
 import math { pi }
 import ./mapping { BlockShape }
-import ./section { chain_gain_db }
+import ./section { pass_gain_db }
 
 // Works out the gain straight from the transfer functions that Single and Pair document.
 fn analog_gain_db(stage: Stage, frequency: F64) -> F64 {
@@ -46,7 +46,7 @@ test "each shape's gain is the prototype's, at the substituted frequency" {
       :band_stop => width / distance
     }
 
-    expect chain_gain_db(sections, frequency).is_near(analog_gain_db(stage, substituted), 1e-8)
+    expect pass_gain_db(sections, frequency).is_near(analog_gain_db(stage, substituted), 1e-8)
   }
 }
 
