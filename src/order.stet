@@ -7,12 +7,12 @@ import ./mapping { Mapping }
 import ./requirements { DesignError, Family, Order, OrderTooHigh, Requirements }
 
 // Requirements that an order meets exactly shouldn't cost another for the formula's own rounding.
-pub const rounding_allowance = 1e-9
+const order_tolerance = 1e-9
 
 // The loss at each of a prototype's two edges.
 pub data Losses { keep: F64, reject: F64 }
 
-// Decibels add up from pass to pass, so each pass gets its share of both figures.
+// Decibels add up from pass to pass, so both figures are divided among the passes.
 fn wanted_losses(wanted: Requirements) -> Losses {
   passes = wanted.timing.passes
   Losses { keep: loss(wanted.ripple_db / passes), reject: loss(wanted.reduction_db / passes) }
@@ -46,7 +46,7 @@ pub fn formula_order(wanted: Requirements, mapping: Mapping) -> F64 {
 pub fn least_ripple_db(wanted: Requirements, mapping: Mapping, order: Int) -> F64 {
   claim result >= 0.0
 
-  allowed = F64(order) + rounding_allowance
+  allowed = F64(order) + order_tolerance
   growth = match wanted.family {
     :butterworth => mapping.selectivity.pow(allowed)
     :chebyshev_1 | :chebyshev_2 => (allowed * mapping.selectivity.acosh()).cosh()
@@ -64,7 +64,7 @@ pub fn lowest_order(needed: F64, max_order: Order) -> Order fails DesignError {
   claim if fails { fails :order_too_high(_) }
   claim if fails :order_too_high(refusal) { is_fair_refusal(refusal, needed, max_order) }
 
-  least = needed - rounding_allowance
+  least = needed - order_tolerance
   for order in 1..max_order + 1 {
     if F64(order) >= least { return order }
   }
@@ -74,7 +74,7 @@ pub fn lowest_order(needed: F64, max_order: Order) -> Order fails DesignError {
   fail :order_too_high(OrderTooHigh { needed: least.ceil().to_int(), max_order })
 }
 
-// A whole order usually does better than was asked. This returns the losses that share what's spare
+// A whole order usually does better than was asked. This returns the losses that split what's spare
 // evenly between the two edges, so that rounding the coefficients doesn't push either past its
 // limit.
 pub fn balanced_losses(wanted: Requirements, mapping: Mapping, order: Order) -> Losses {

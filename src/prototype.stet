@@ -26,7 +26,7 @@ pub fn stages(family: Family, order: Order, losses: Losses, selectivity: F64) ->
     result.push(:single(Single { corner, low: 1.0, high: 0.0 }))
   }
 
-  // A type 1 filter of even order is at the bottom of a ripple at 0. Its pairs share that loss.
+  // A type 1 filter of even order is at the bottom of a ripple at 0. Its pairs split that loss.
   starts_low = family is :chebyshev_1 and order % 2 == 0
   low = if starts_low { losses.keep.hypot(1.0).pow(-2.0 / F64(order)) } else { 1.0 }
 

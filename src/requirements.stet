@@ -147,7 +147,7 @@ fn check_band(band: Band, sample_rate: F64) fails DesignError {
   if band.from >= highest or highest < band.to < F64.infinity() { fail :band_too_high(band) }
 }
 
-// Bands that only touch overlap too, since no filter can both keep and reject their shared end.
+// Bands that only touch overlap too, since no filter can both keep and reject their common end.
 fn find_overlap(keep: [Band], reject: [Band]) -> Overlap? {
   claim if result is some(found) {
     keep.has(found.keep)
@@ -158,7 +158,7 @@ fn find_overlap(keep: [Band], reject: [Band]) -> Overlap? {
 
   claim if result is none {
     every kept in keep {
-      every rejected in reject { not share_a_frequency(kept, rejected) }
+      every rejected in reject { not have_common_frequency(kept, rejected) }
     }
   }
 
@@ -214,20 +214,20 @@ spec fn has_usable_bands(wanted: Requirements) -> Bool {
 
 spec fn is_positive(figure: F64) -> Bool { 0.0 < figure < F64.infinity() }
 
-spec fn share_a_frequency(a: Band, b: Band) -> Bool {
+spec fn have_common_frequency(a: Band, b: Band) -> Bool {
   any hz: F64 { a.from <= hz <= a.to and b.from <= hz <= b.to }
 }
 
 pub spec fn has_conflict(wanted: Requirements) -> Bool {
   any kept in wanted.keep {
-    any rejected in wanted.reject { share_a_frequency(kept, rejected) }
+    any rejected in wanted.reject { have_common_frequency(kept, rejected) }
   }
 }
 
 pub spec fn is_conflict(wanted: Requirements, named: Overlap) -> Bool {
   wanted.keep.has(named.keep)
     and wanted.reject.has(named.reject)
-    and share_a_frequency(named.keep, named.reject)
+    and have_common_frequency(named.keep, named.reject)
 }
 
 pub spec fn has_sound_bands(wanted: Requirements) -> Bool {

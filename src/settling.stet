@@ -15,9 +15,9 @@ pub data SettledPart { start: Size, end: Size }
 // It's empty if the recording is too short for any sample to settle.
 pub fn SettledPart.is_empty(self) -> Bool { @end <= @start }
 
-// A pole's disc slows its term's fading by up to this share. A smaller one would make the terms
+// A pole's disc slows its term's fading by up to this fraction. A smaller one would make the terms
 // start higher where poles coincide.
-const disc_share = 1.0 / 32.0
+const disc_slowing = 1.0 / 32.0
 
 // A cut through a dropout changes how the rest of it is bridged, so the guesses can reach that far
 // into the recording. The greatest Int stands for any count that no recording could outlast.
@@ -41,6 +41,8 @@ fn ringing_count(sections: [Section], wanted: Requirements) -> Int {
   })
 }
 
+// Returns the most that a settled sample may differ by, in a recording that stays within 1 of some
+// level.
 fn allowance(wanted: Requirements) -> F64 {
   per_db = F64(10).ln() / 20.0
   min((-wanted.reduction_db * per_db).exp(), -(-wanted.ripple_db * per_db).expm1()) / 10.0
@@ -85,7 +87,7 @@ type Term {
   log_size: F64,
   log_fade: F64,
   // The part of its tail that's left if the weights keep their signs. Ringing mostly cancels.
-  signed_share: F64,
+  signed_fraction: F64,
   // How many times its tail's square counts. It's 1 for a slowest pole with no other near it.
   crowding: F64,
 }
@@ -94,7 +96,7 @@ type Term {
 fn Term.tail(self, n: F64) -> F64 { (@log_size + n * @log_fade).exp() }
 
 // Bounds the magnitude of its part's sum, past the nth weight or any later one.
-fn Term.signed_tail(self, n: F64) -> F64 { @signed_share * @tail(n) }
+fn Term.signed_tail(self, n: F64) -> F64 { @signed_fraction * @tail(n) }
 
 // The kth weight is the integral of H(z) z^(k-1) / (2 pi i) around the poles, where H is the
 // transfer function of all the passes. The path here is the outline of a small disc around each
@@ -114,7 +116,7 @@ fn tail_terms(sections: [Section], timing: Timing) -> List<Term> {
     Term {
       log_size: log_gain + (reach / (1.0 - fade)).ln(),
       log_fade: fade.ln(),
-      signed_share: (1.0 - fade) / (center.distance(Root { real: 1.0, imaginary: 0.0 }) - reach),
+      signed_fraction: (1.0 - fade) / (center.distance(Root { real: 1.0, imaginary: 0.0 }) - reach),
       crowding: disc.crowding(discs, slowest),
     }
   })
@@ -126,7 +128,7 @@ type Disc { center: Root, reach: F64, fade: F64 }
 // It's always wide enough to hold the pole, wherever rounding has put the center.
 fn Disc.around(pole: Root) -> Disc {
   radius = pole.radius()
-  reach = max(disc_share * radius * (1.0 - radius), 2.0 * F64.epsilon())
+  reach = max(disc_slowing * radius * (1.0 - radius), 2.0 * F64.epsilon())
   Disc { center: pole, reach, fade: radius + reach }
 }
 

@@ -9,7 +9,7 @@ part proofs/sharing
 
 import ./block { Block }
 
-// A block, and the least ripple that it needs.
+// A block and its share, which is the least ripple that it needs.
 pub data Offer { block: Block, share_db: F64 where it >= 0.0 }
 
 // Returns the choice with the fewest poles whose shares fit in the ripple, and among those, the one

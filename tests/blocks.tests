@@ -70,7 +70,7 @@ test "a refusal names the group that has too little room, unless bands overlap" 
   expect design(wanted) fails DesignError.overlap(overlap)
 }
 
-test "reject bands with no keep band between them share a block, of any shape that fits" {
+test "reject bands with no keep band between them get one block, of any shape that fits" {
   hum = Band.between(49.0, 51.0)
   wanted = Requirements {
     ..ecg(),

@@ -156,8 +156,8 @@ pub fn without_delay(sections: [Section], recording: [F64]) -> List<F64> {
 fn straight_line(recording: [F64]) -> List<F64> {
   last = recording.size - 1
   List.filled_by(recording.size, n => {
-    share = F64(n) / F64(max(last, 1))
-    (1.0 - share) * recording[0] + share * recording[last]
+    along = F64(n) / F64(max(last, 1))
+    (1.0 - along) * recording[0] + along * recording[last]
   })
 }
 
@@ -197,13 +197,13 @@ pub fn worst_recording(weights: [F64], timing: Timing, first: Int, last: Int) ->
 pub fn lost_weights(weights: [F64], timing: Timing, first: Int, last: Int) -> List<F64> {
   var lost = copy weights
   for n, weight in weights {
-    for (source, share) in guess(timing, first, last, n) { lost[source] -= share * weight }
+    for (source, factor) in guess(timing, first, last, n) { lost[source] -= factor * weight }
   }
 
   lost
 }
 
-// Returns the samples of a stretch that stand in for sample n, with the share of each.
+// Returns the samples of a stretch that stand in for sample n, with the factor on each.
 fn guess(timing: Timing, first: Int, last: Int, n: Int) -> List<(Int, F64)> {
   if timing is :forward or first == last { return [(n.clamp(first, last), 1.0)] }
 
