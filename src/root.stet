@@ -7,6 +7,18 @@ pub data Root { real: F64, imaginary: F64 }
 // A first-order section has a second pole and a second zero at 0, which cancel.
 pub fn poles(section: Section) -> [Root; 2] { solve(1.0, section.a1, section.a2) }
 
+// Returns the poles by the plain formula, with the slower one last. It rounds once more than
+// `solve` does, so it blurs poles that nearly coincide. That's enough to size the padding and to
+// split a pole for running. But both of those decide how the samples round, so `poles` in its place
+// would change their last digits.
+pub fn rough_poles(section: Section) -> [Root; 2] {
+  middle = -section.a1 / 2.0
+  discriminant = middle * middle - section.a2
+  offset = max(discriminant, 0.0).sqrt().copysign(middle)
+  imaginary = max(-discriminant, 0.0).sqrt()
+  [Root { real: middle - offset, imaginary: -imaginary }, Root { real: middle + offset, imaginary }]
+}
+
 pub fn zeros(section: Section) -> [Root; 2] { solve(section.b0, section.b1, section.b2) }
 
 // Solves a z^2 + b z + c = 0.

@@ -26,3 +26,13 @@ test "poles that are a few billionths apart are told apart" {
   found = poles(Section([1.0, 0.0, 0.0], [1.0, -(slow + fast), slow * fast]))
   expect found.map(pole => pole.radius()) == [slow, fast]
 }
+
+test "the rough poles are near the exact ones, with the slower last" {
+  (a1, a2) = (F64(each(-9..10)) / 5.0, F64(each(-4..5)) / 5.0)
+  section = Section([1.0, 0.0, 0.0], [1.0, a1, a2]) catch :beyond_precision { return }
+  [faster, slower] = rough_poles(section)
+  expect faster.radius() <= slower.radius()
+  for pole in poles(section) {
+    expect min(pole.distance(faster), pole.distance(slower)) < 1e-7
+  }
+}

@@ -4,6 +4,7 @@
 // what's left. In the plain form, poles near 1 or -1 make large terms cancel at every step, and
 // then amplify the rounding errors until they're louder than what the filter rejects.
 
+import ./root { rough_poles }
 import ./section { Section }
 
 pub type Running { b0: F64, next: Sum, after_next: Sum }
@@ -41,9 +42,8 @@ pub fn Running.settled_on(section: Section, level: F64) -> Running {
 
 // Returns whichever of -1, 0 and 1 is nearest to each pole, with the slower pole's last.
 fn rounded_poles(section: Section) -> (F64, F64) {
-  middle = -section.a1 / 2.0
-  offset = max(middle * middle - section.a2, 0.0).sqrt().copysign(middle)
-  ((middle - offset).round(), (middle + offset).round())
+  [faster, slower] = rough_poles(section)
+  (faster.real.round(), slower.real.round())
 }
 
 pub fn Running.step(edit self, input: F64) -> F64 {

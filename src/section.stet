@@ -2,6 +2,7 @@
 
 import math { pi }
 import ./requirements { DesignError }
+import ./root { rough_poles }
 
 // Computes y[n] = b0 x[n] + b1 x[n-1] + b2 x[n-2] - a1 y[n-1] - a2 y[n-2].
 // In a first-order section, b2 and a2 are 0.
@@ -39,9 +40,10 @@ pub fn Section.steady_gain(self) -> F64 { (@b0 + @b1 + @b2) / (1.0 + @a1 + @a2) 
 
 // Returns the number of samples in which the slower pole's ringing falls by a factor of e.
 pub fn Section.time_constant(self) -> F64 {
-  half = @a1.abs() / 2.0
-  discriminant = half * half - @a2
-  radius = if discriminant < 0.0 { @a2.sqrt() } else { half + discriminant.sqrt() }
+  [_, slower] = rough_poles(self)
+
+  // The poles multiply to a2, which gives a complex pair's radius with only one rounding.
+  radius = if slower.imaginary == 0.0 { slower.real.abs() } else { @a2.sqrt() }
 
   // A pole just inside the unit circle can round to 1, or past it.
   if radius < 1.0 { -1.0 / radius.ln() } else { F64.infinity() }
