@@ -22,6 +22,18 @@ fn loss(decibels: F64) -> F64 { (decibels / 10.0 * F64(10).ln()).expm1().sqrt() 
 
 fn decibels_of(loss: F64) -> F64 { (loss * loss).log1p() / F64(10).ln() * 10.0 }
 
+// Returns the factor by which the loss grows, at an order of `whole + fraction`.
+fn growth(family: Family, selectivity: F64, whole: Int, fraction: F64 = 0.0) -> F64 {
+  order = F64(whole) + fraction
+  match family {
+    // `pow` would do here too, but it rounds differently, and would change the coefficients' last
+    // digits.
+    :butterworth if fraction == 0.0 => selectivity.powi(whole)
+    :butterworth => selectivity.pow(order)
+    :chebyshev_1 | :chebyshev_2 => (order * selectivity.acosh()).cosh()
+  }
+}
+
 // Returns the order, with its fraction, at which the loss grows just enough.
 pub fn formula_order(wanted: Requirements, mapping: Mapping) -> F64 {
   claim not result.is_nan()
@@ -30,10 +42,10 @@ pub fn formula_order(wanted: Requirements, mapping: Mapping) -> F64 {
   if mapping.selectivity <= 1.0 { return F64.infinity() }
 
   losses = wanted_losses(wanted)
-  growth = losses.reject / losses.keep
+  ratio = losses.reject / losses.keep
   order = match wanted.family {
-    :butterworth => growth.ln() / mapping.selectivity.ln()
-    :chebyshev_1 | :chebyshev_2 => growth.acosh() / mapping.selectivity.acosh()
+    :butterworth => ratio.ln() / mapping.selectivity.ln()
+    :chebyshev_1 | :chebyshev_2 => ratio.acosh() / mapping.selectivity.acosh()
   }
 
   // Widths that both round to 0 have no ratio, and no order tells such edges apart.
@@ -46,14 +58,10 @@ pub fn formula_order(wanted: Requirements, mapping: Mapping) -> F64 {
 pub fn least_ripple_db(wanted: Requirements, mapping: Mapping, order: Int) -> F64 {
   claim result >= 0.0
 
-  allowed = F64(order) + order_tolerance
-  growth = match wanted.family {
-    :butterworth => mapping.selectivity.pow(allowed)
-    :chebyshev_1 | :chebyshev_2 => (allowed * mapping.selectivity.acosh()).cosh()
-  }
+  factor = growth(wanted.family, mapping.selectivity, order, order_tolerance)
 
   // As in `formula_order`, rounding can leave edges that no order tells apart, or a NaN.
-  ripple_db = wanted.timing.passes * decibels_of(wanted_losses(wanted).reject / growth)
+  ripple_db = wanted.timing.passes * decibels_of(wanted_losses(wanted).reject / factor)
   if mapping.selectivity > 1.0 and ripple_db >= 0.0 { ripple_db } else { F64.infinity() }
 }
 
@@ -78,13 +86,8 @@ pub fn lowest_order(needed: F64, max_order: Order) -> Order fails DesignError {
 // evenly between the two edges, so that rounding the coefficients doesn't push either past its
 // limit.
 pub fn balanced_losses(wanted: Requirements, mapping: Mapping, order: Order) -> Losses {
-  growth = match wanted.family {
-    :butterworth => mapping.selectivity.powi(order)
-    :chebyshev_1 | :chebyshev_2 => (F64(order) * mapping.selectivity.acosh()).cosh()
-  }
-
   losses = wanted_losses(wanted)
-  spare = (growth * losses.keep / losses.reject).sqrt()
+  spare = (growth(wanted.family, mapping.selectivity, order) * losses.keep / losses.reject).sqrt()
   Losses { keep: losses.keep / spare, reject: losses.reject * spare }
 }
 
