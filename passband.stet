@@ -291,14 +291,7 @@ pub fn Filter.settled_part(self, size: Size) -> SettledPart {
 
   claim if result.is_empty() { result.start == 0 and result.end == 0 }
 
-  // Even going forward, a dropout at the end would be bridged differently if the recording went on.
-  end = match @requirements.timing {
-    :forward => size - @requirements.max_dropout
-    :zero_delay => size - @settling_count
-  }
-
-  if end <= @settling_count { return SettledPart { start: 0, end: 0 } }
-  SettledPart { start: @settling_count, end }
+  settling.settled_part(@settling_count, @requirements, size)
 }
 
 // Returns the cleaned recording, after bridging any dropouts that the requirements allow. Each call

@@ -1,4 +1,4 @@
-// Works out how many samples a filter takes to settle.
+// Works out how many samples a filter takes to settle, and which part of a recording that leaves.
 //
 // A cleaned sample is a weighted sum of the recording's. Cutting the recording puts guesses in
 // place of the samples past the cut, so the harm is bounded by the weights that lie that far off.
@@ -19,12 +19,31 @@ pub fn SettledPart.is_empty(self) -> Bool { @end <= @start }
 // start higher where poles coincide.
 const disc_slowing = 1.0 / 32.0
 
-// A cut through a dropout changes how the rest of it is bridged, so the guesses can reach that far
-// into the recording. The greatest Int stands for any count that no recording could outlast.
+// Returns how many samples are unsettled at a recording's start.
 pub fn count(sections: [Section], wanted: Requirements) -> Int {
   claim result >= 1 and result >= wanted.max_dropout
 
-  ringing_count(sections, wanted).saturating_add(wanted.max_dropout)
+  with_dropout_room(ringing_count(sections, wanted), wanted)
+}
+
+// Returns which of `size` samples have settled, given the filter's count.
+pub fn settled_part(settling_count: Int, wanted: Requirements, size: Size) -> SettledPart {
+  proved require settling_count >= 0
+
+  at_end = match wanted.timing {
+    :forward => with_dropout_room(0, wanted)  // No ringing reaches back from the end.
+    :zero_delay => settling_count
+  }
+
+  if size - at_end <= settling_count { return SettledPart { start: 0, end: 0 } }
+  SettledPart { start: settling_count, end: size - at_end }
+}
+
+// A cut through a dropout changes how the rest of it is bridged, so at either end, the guesses can
+// reach that much farther in. The greatest Int stands for any count that no recording could
+// outlast.
+fn with_dropout_room(ringing: Int, wanted: Requirements) -> Int {
+  ringing.saturating_add(wanted.max_dropout)
 }
 
 // Returns the first count at which the bound is within the allowance. If rounding can't tell a pole
