@@ -8,10 +8,8 @@ must only panic explicitly
 import ./src/block { Plan, whole_shape }
 import ./src/cleaning { filtered, is_all_finite, is_first_bad }
 import ./src/dropout { bridged, has_fault, is_first_fault, is_lost }
-import ./src/mapping { Mapping, alternates_too_often, choices, has_shape }
-import ./src/order {
-  balanced_losses, formula_order, is_enough, is_fair_refusal, is_lowest, lowest_order,
-}
+import ./src/mapping { alternates_too_often, choices, has_shape }
+import ./src/order { balanced_losses, formula_order, is_enough, is_fair_refusal, is_lowest }
 import ./src/planning { fits, is_fair_to_groups, is_no_dearer }
 import ./src/prototype
 import ./src/requirements { has_conflict, has_sound_bands, is_conflict, is_first_mistake, is_valid }
@@ -132,7 +130,10 @@ pub fn design(wanted: Requirements) -> Filter fails DesignError {
   // If any shape gives a filter, I get one, and it has no more poles than that.
   claim if is_valid(wanted) {
     every mapping in choices(wanted) {
-      if build(wanted, mapping) is some(other) { succeeds and result.poles() <= other.poles() }
+      if planning.single_block(wanted, mapping) is some(plan)
+          and assemble(wanted, [plan]) is some(other) {
+        succeeds and result.poles() <= other.poles()
+      }
     }
   }
 
@@ -191,44 +192,53 @@ pub fn design(wanted: Requirements) -> Filter fails DesignError {
   }
 
   requirements.check(wanted)
-  fitting = choices(wanted)
-  easiest = fitting.min_by(mapping => formula_order(wanted, mapping)) else {
+  mappings = choices(wanted)
+  filter = if mappings.is_empty() {
     // No one shape fits bands that alternate more than twice.
-    return assemble(wanted, planning.plan(wanted)) else fail :beyond_precision
+    assemble(wanted, planning.chain(wanted))
+  } else {
+    assemble_best(wanted, planning.single_blocks(wanted, mappings))
   }
 
-  prove every mapping in fitting {
-    if is_enough(wanted.max_order, formula_order(wanted, mapping)) {
-      is_enough(wanted.max_order, formula_order(wanted, easiest))
-    }
-  } by {
-    order.is_enough_for_less(
-      wanted.max_order,
-      formula_order(wanted, easiest),
-      formula_order(wanted, mapping),
-    )
-  }
-
-  // This refuses the requirements if even the easiest shape is over the limit.
-  _ = lowest_order(formula_order(wanted, easiest), wanted.max_order)
-
-  filters = fitting.filter_map(mapping => build(wanted, mapping))
-  filters.min_by(filter => filter.poles()) else fail :beyond_precision
+  filter else fail :beyond_precision
 }
 
-// Returns none if this shape needs too high an order, or if rounding spoils it.
-fn build(wanted: Requirements, mapping: Mapping) -> Filter? {
+// Each of the rivals could be the whole filter. This returns the one with the fewest poles that
+// rounding doesn't spoil, and the first of them if several tie.
+fn assemble_best(wanted: Requirements, rivals: [Plan]) -> Filter? {
+  proved require every plan in rivals { plan.order <= wanted.max_order }
   claim if result is some(filter) {
     identical(filter.requirements, wanted)
-      and filter.blocks == [Block { shape: mapping.shape, order: filter.order }]
-      and is_lowest(filter.order, formula_order(wanted, mapping))
+      and any plan in rivals { filter.blocks == [plan.block()] }
   }
 
-  lowest = lowest_order(formula_order(wanted, mapping), wanted.max_order) catch _ { return none }
-  assemble(wanted, [Plan { mapping, order: lowest, ripple_db: wanted.ripple_db }])
+  claim every plan in rivals {
+    if assemble(wanted, [plan]) is not none {
+      result is some(filter) and filter.blocks[0].poles() <= plan.block().poles()
+    }
+  }
+
+  var best: Filter? = none
+  for index, plan in rivals {
+    invariant if best is some(filter) {
+      identical(filter.requirements, wanted)
+        and any tried in rivals { filter.blocks == [tried.block()] }
+    }
+
+    invariant every tried in rivals[..index] {
+      if assemble(wanted, [tried]) is not none {
+        best is some(filter) and filter.blocks[0].poles() <= tried.block().poles()
+      }
+    }
+
+    if best is some(filter) and filter.poles() <= plan.block().poles() { continue }
+    best = assemble(wanted, [plan]) else continue
+  }
+
+  best
 }
 
-// Builds the blocks and chains them. Returns none if rounding spoils them.
+// Builds the planned blocks, and measures them as one filter. Returns none if rounding spoils them.
 fn assemble(wanted: Requirements, plans: [Plan]) -> Filter? {
   proved require not plans.is_empty(), every plan in plans { plan.order <= wanted.max_order }
   claim if result is some(filter) {
@@ -236,7 +246,6 @@ fn assemble(wanted: Requirements, plans: [Plan]) -> Filter? {
   }
 
   var sections = List<Section>(), blocks = List<Block>(), highest: Order = 1
-  var allotted = copy wanted
   for index, plan in plans {
     invariant if index == 0 {
       highest == 1
@@ -244,9 +253,8 @@ fn assemble(wanted: Requirements, plans: [Plan]) -> Filter? {
       any block in blocks { block.order == highest }
     }
 
-    Plan { mapping, order, ripple_db } = plan
-    allotted.ripple_db = ripple_db
-    losses = balanced_losses(allotted, mapping, order)
+    Plan { mapping, order, .. } = plan
+    losses = balanced_losses(wanted, plan)
     stages = prototype.stages(wanted.family, order, losses, mapping.selectivity)
     sections.append(stage.to_sections(stages, mapping) catch _ { return none })
     blocks.push(plan.block())

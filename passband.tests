@@ -30,5 +30,5 @@ test "a peak that rounding has moved is still found" {
   mapping = choices(wanted)[0]
   expect mapping.shape is :low_pass | :high_pass
   expect formula_order(wanted, mapping) < F64(wanted.max_order)
-  expect build(wanted, mapping) is none
+  expect planning.single_block(wanted, mapping) is some(plan) and assemble(wanted, [plan]) is none
 }

@@ -3,8 +3,9 @@
 // A prototype's power gain is 1 / (1 + loss^2). From the keep edge to the reject edge, its loss
 // grows by a factor that depends only on its family, its order and the selectivity.
 
+import ./block { Plan }
 import ./mapping { Mapping }
-import ./requirements { DesignError, Family, Order, OrderTooHigh, Requirements }
+import ./requirements { Family, Order, OrderTooHigh, Requirements }
 
 // Requirements that an order meets exactly shouldn't cost another for the formula's own rounding.
 const order_tolerance = 1e-9
@@ -13,9 +14,9 @@ const order_tolerance = 1e-9
 pub data Losses { keep: F64, reject: F64 }
 
 // Decibels add up from pass to pass, so both figures are divided among the passes.
-fn wanted_losses(wanted: Requirements) -> Losses {
+fn wanted_losses(wanted: Requirements, ripple_db: F64) -> Losses {
   passes = wanted.timing.passes
-  Losses { keep: loss(wanted.ripple_db / passes), reject: loss(wanted.reduction_db / passes) }
+  Losses { keep: loss(ripple_db / passes), reject: loss(wanted.reduction_db / passes) }
 }
 
 fn loss(decibels: F64) -> F64 { (decibels / 10.0 * F64(10).ln()).expm1().sqrt() }
@@ -41,7 +42,7 @@ pub fn formula_order(wanted: Requirements, mapping: Mapping) -> F64 {
   // Edges that are a few floats apart can be equal, or even swapped, once they're warped.
   if mapping.selectivity <= 1.0 { return F64.infinity() }
 
-  losses = wanted_losses(wanted)
+  losses = wanted_losses(wanted, wanted.ripple_db)
   ratio = losses.reject / losses.keep
   order = match wanted.family {
     :butterworth => ratio.ln() / mapping.selectivity.ln()
@@ -59,34 +60,41 @@ pub fn least_ripple_db(wanted: Requirements, mapping: Mapping, order: Int) -> F6
   claim result >= 0.0
 
   factor = growth(wanted.family, mapping.selectivity, order, order_tolerance)
+  reject_loss = wanted_losses(wanted, wanted.ripple_db).reject
+  ripple_db = wanted.timing.passes * decibels_of(reject_loss / factor)
 
   // As in `formula_order`, rounding can leave edges that no order tells apart, or a NaN.
-  ripple_db = wanted.timing.passes * decibels_of(wanted_losses(wanted).reject / factor)
   if mapping.selectivity > 1.0 and ripple_db >= 0.0 { ripple_db } else { F64.infinity() }
 }
 
-// Returns the lowest whole order that reaches `needed`.
-pub fn lowest_order(needed: F64, max_order: Order) -> Order fails DesignError {
-  claim succeeds == is_enough(max_order, needed)
-  claim if succeeds { result <= max_order and is_lowest(result, needed) }
-  claim if fails { fails :order_too_high(_) }
-  claim if fails :order_too_high(refusal) { is_fair_refusal(refusal, needed, max_order) }
+// Returns the lowest whole order that reaches `needed`, or none if that's over the limit.
+pub fn lowest_order(needed: F64, max_order: Order) -> Order? {
+  claim (result is not none) == is_enough(max_order, needed)
+  claim if result is some(order) { order <= max_order and is_lowest(order, needed) }
 
-  least = needed - order_tolerance
   for order in 1..max_order + 1 {
-    if F64(order) >= least { return order }
+    if F64(order) >= needed - order_tolerance { return order }
   }
 
-  prove not (F64(max_order) >= least)
+  none
+}
+
+// Returns the refusal for a single block whose formula needs more than the limit.
+pub fn over_limit(needed: F64, max_order: Order) -> OrderTooHigh {
+  proved require not is_enough(max_order, needed)
+  claim is_fair_refusal(result, needed, max_order)
+
+  least = needed - order_tolerance
   prove if least.ceil().to_int() is some(whole) { F64(whole) == least.ceil() }
-  fail :order_too_high(OrderTooHigh { needed: least.ceil().to_int(), max_order })
+  OrderTooHigh { needed: least.ceil().to_int(), max_order }
 }
 
 // A whole order usually does better than was asked. This returns the losses that split what's spare
 // evenly between the two edges, so that rounding the coefficients doesn't push either past its
 // limit.
-pub fn balanced_losses(wanted: Requirements, mapping: Mapping, order: Order) -> Losses {
-  losses = wanted_losses(wanted)
+pub fn balanced_losses(wanted: Requirements, plan: Plan) -> Losses {
+  Plan { mapping, order, ripple_db } = plan
+  losses = wanted_losses(wanted, ripple_db)
   spare = (growth(wanted.family, mapping.selectivity, order) * losses.keep / losses.reject).sqrt()
   Losses { keep: losses.keep / spare, reject: losses.reject * spare }
 }
@@ -102,8 +110,4 @@ pub spec fn is_fair_refusal(refusal: OrderTooHigh, needed: F64, max_order: Order
   refusal.max_order == max_order
     and refusal.group is none
     and if refusal.needed is some(order) { order > max_order and F64(order) >= needed - 1e-9 }
-}
-
-pub proof fn is_enough_for_less(order: Order, less: F64, more: F64) {
-  claim if less <= more and is_enough(order, more) { is_enough(order, less) }
 }

@@ -1,4 +1,5 @@
-import ./requirements { Band, Timing }
+import ./planning { single_blocks }
+import ./requirements { Band, DesignError, Timing }
 
 // Frequencies are fractions of half the sample rate, as textbooks give them.
 fn textbook(keep: List<Band>, reject: List<Band>, reduction_db: F64) -> Requirements {
@@ -6,7 +7,7 @@ fn textbook(keep: List<Band>, reject: List<Band>, reduction_db: F64) -> Requirem
 }
 
 fn order_for(wanted: Requirements) -> Int {
-  lowest_order(formula_order(wanted, mapping.choices(wanted)[0]), wanted.max_order)
+  single_blocks(wanted, mapping.choices(wanted)[..1])[0].order
 }
 
 fn orders(wanted: Requirements) -> List<Int> {
@@ -52,11 +53,9 @@ test "a refusal names the order that a higher limit would get, even for an exact
   (order, fraction) = (each(2..101), each(-0.5, 0.0, 5e-10))
   needed = F64(order) + fraction
   expect lowest_order(needed, 100) == order
-  expect lowest_order(needed, order - 1) fails DesignError.order_too_high(OrderTooHigh {
-    needed: order,
-    max_order: order - 1,
-    group: none,
-  })
+  expect lowest_order(needed, order - 1) is none
+  expect over_limit(needed, order - 1)
+    == OrderTooHigh { needed: order, max_order: order - 1, group: none }
 }
 
 test "edges that are one float apart are refused" {

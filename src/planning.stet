@@ -1,14 +1,69 @@
-// Plans a filter for bands that alternate more than twice, with a block for each group.
+// Chooses a filter's blocks. Bands that alternate once or twice get a single block, and any others
+// get a chain, with a block for each group.
 
 import ./block { Block, Plan }
 import ./group { alone, groups_of }
 import ./mapping { BlockShape, Mapping, choices }
-import ./order { least_ripple_db }
+import ./order {
+  formula_order, is_enough, is_fair_refusal, is_lowest, least_ripple_db, lowest_order, over_limit,
+}
 import ./requirements { Band, DesignError, OrderTooHigh, Requirements, is_valid }
 import ./sharing { Offer, cheapest, is_choice, is_on, poles_of, shares_of, total_db }
 
+// Returns a plan for each shape that could do the whole job within the limit. If none could, the
+// refusal is for the one that needs the lowest order.
+pub fn single_blocks(wanted: Requirements, mappings: [Mapping]) -> List<Plan> fails DesignError {
+  proved require not mappings.is_empty()
+  claim fails == every mapping in mappings { single_block(wanted, mapping) is none }
+  claim if fails {
+    fails :order_too_high(refusal) and any mapping in mappings {
+      is_fair_refusal(refusal, formula_order(wanted, mapping), wanted.max_order)
+    }
+  }
+
+  // It has the plan of every such shape, and each plan has the lowest order for its shape.
+  claim if succeeds {
+    every mapping in mappings {
+      if single_block(wanted, mapping) is some(plan) {
+        any listed in result { identical(listed, plan) }
+      }
+    }
+  }
+
+  claim if succeeds {
+    every plan in result {
+      plan.order <= wanted.max_order and any mapping in mappings {
+        plan.mapping.shape == mapping.shape
+          and is_lowest(plan.order, formula_order(wanted, mapping))
+      }
+    }
+  }
+
+  plans = mappings.filter_map(mapping => single_block(wanted, mapping))
+  if plans.is_empty() {
+    orders = mappings.map(mapping => formula_order(wanted, mapping))
+    needed = orders.min() else panic("there's at least one mapping")
+    fail :order_too_high(over_limit(needed, wanted.max_order))
+  }
+
+  plans
+}
+
+// Returns none if this shape needs too high an order.
+pub fn single_block(wanted: Requirements, mapping: Mapping) -> Plan? {
+  claim (result is not none) == is_enough(wanted.max_order, formula_order(wanted, mapping))
+  claim if result is some(plan) {
+    identical(plan, Plan { mapping, order: plan.order, ripple_db: wanted.ripple_db })
+      and plan.order <= wanted.max_order
+      and is_lowest(plan.order, formula_order(wanted, mapping))
+  }
+
+  order = try lowest_order(formula_order(wanted, mapping), wanted.max_order)
+  Plan { mapping, order, ripple_db: wanted.ripple_db }
+}
+
 // Returns the blocks with the fewest poles in all.
-pub fn plan(wanted: Requirements) -> List<Plan> fails DesignError {
+pub fn chain(wanted: Requirements) -> List<Plan> fails DesignError {
   proved require is_valid(wanted)
   claim if fails { fails :order_too_high(_) }
   claim if fails :order_too_high(refused) { is_fair_to_groups(refused, wanted) }
@@ -25,7 +80,8 @@ pub fn plan(wanted: Requirements) -> List<Plan> fails DesignError {
     if fits(other, wanted) { is_choice(offers(other, wanted, groups), menus) }
   }
 
-  choice = cheapest(menus, wanted.ripple_db) else fail :order_too_high(refusal(wanted, groups))
+  choice =
+    cheapest(menus, wanted.ripple_db) else fail :order_too_high(chain_refusal(wanted, groups))
 
   // An even split gives each block room for rounding, however small its share is.
   spare_db = (wanted.ripple_db - total_db(choice)) / F64(choice.size)
@@ -65,7 +121,7 @@ fn menu(wanted: Requirements, group: Band) -> List<Offer> {
     }))
 }
 
-fn refusal(wanted: Requirements, groups: [Band]) -> OrderTooHigh {
+fn chain_refusal(wanted: Requirements, groups: [Band]) -> OrderTooHigh {
   proved require identical(groups, groups_of(wanted)) and not groups.is_empty()
   claim is_fair_to_groups(result, wanted)
 

@@ -6,7 +6,7 @@ test "each block gets its share, and an even part of the ripple that's left" {
     (Requirements { ..ecg(), family: :chebyshev_2 }, 0.301),
   )
 
-  plans = plan(wanted)
+  plans = chain(wanted)
   expect plans.map(it => it.order) == [3, 3, 6]
   expect plans.sum(it => it.ripple_db).is_near(0.5, 1e-15)
   for it in plans {
@@ -19,7 +19,7 @@ test "a refusal gives the lowest limit that would do, and the group that needs t
   error =
     DesignError.order_too_high(OrderTooHigh { needed: 9, max_order: 8, group: Band.above(150.0) })
 
-  expect plan(Requirements { ..ecg(), max_order: 8 }) fails error
+  expect chain(Requirements { ..ecg(), max_order: 8 }) fails error
   expect "{error}"
     == "the requirements need order 9, but max_order is 8: leave more room around the reject group "
       + "150 Hz and up, or ask for more ripple or less reduction"
