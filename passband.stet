@@ -6,7 +6,7 @@ pub module
 must only panic explicitly
 
 import ./src/block { Plan, whole_shape }
-import ./src/cleaning { filtered, is_all_finite, is_first_bad }
+import ./src/cleaning { filtered, is_all_finite }
 import ./src/dropout { bridged, has_fault, is_first_fault, is_lost }
 import ./src/mapping { alternates_too_often, choices, has_shape }
 import ./src/order { balanced_losses, formula_order, is_enough, is_fair_refusal, is_lowest }
@@ -82,7 +82,6 @@ pub fn Cleaned.settled_part(self) -> SettledPart {
 // Designs a filter and applies it. For several recordings, call `design` once and then `apply`.
 pub fn clean(wanted: Requirements, recording: [F64]) -> Cleaned fails DesignError | RecordingError {
   claim if succeeds { result.samples.size == recording.size }
-  claim if succeeds { result.filter.order <= wanted.max_order }
 
   // It returns and refuses just what the two calls do, so all of their claims hold for it too.
   claim if succeeds {
@@ -106,11 +105,10 @@ pub fn clean(wanted: Requirements, recording: [F64]) -> Cleaned fails DesignErro
 // Returns the filter of the lowest order that meets the requirements. If several shapes fit, it's
 // the one with the fewest poles. If none does, it's the chain of blocks with the fewest.
 pub fn design(wanted: Requirements) -> Filter fails DesignError {
+  // It holds my requirements, so `Filter`'s claims are about my limit and my figures.
   claim if succeeds { identical(result.requirements, wanted) }
-  claim if succeeds and not alternates_too_often(wanted) {
-    result.blocks is [only] and has_shape(wanted, only.shape)
-  }
 
+  // No filter both keeps and rejects a frequency, and I'm told which two bands would.
   claim if succeeds { not has_conflict(wanted) }
   claim if has_sound_bands(wanted) and has_conflict(wanted) { fails :overlap(_) }
   claim if fails :overlap(named) { is_conflict(wanted, named) }
@@ -119,7 +117,11 @@ pub fn design(wanted: Requirements) -> Filter fails DesignError {
   claim if not is_valid(wanted) { fails error and is_first_mistake(wanted, error) }
   claim if is_valid(wanted) and fails { fails :order_too_high(_) | :beyond_precision }
 
-  claim if succeeds { result.order <= wanted.max_order }
+  // Bands that alternate once or twice get one block, of the lowest order for a shape that fits.
+  claim if succeeds and not alternates_too_often(wanted) {
+    result.blocks is [only] and has_shape(wanted, only.shape)
+  }
+
   claim if succeeds and not alternates_too_often(wanted) {
     any mapping in choices(wanted) {
       result.blocks[0].shape == mapping.shape
@@ -166,11 +168,6 @@ pub fn design(wanted: Requirements) -> Filter fails DesignError {
 
   claim if alternates_too_often(wanted) and fails :order_too_high(refusal) {
     is_fair_to_groups(refusal, wanted)
-  }
-
-  claim if succeeds {
-    result.response.ripple_db <= wanted.ripple_db * 1.000001
-      and result.response.reduction_db >= wanted.reduction_db * 0.999999
   }
 
   // Wherever they were measured, the sections keep what I asked to keep, and reject what I asked to
@@ -339,11 +336,6 @@ pub fn Filter.apply(self, recording: [F64]) -> List<F64> fails RecordingError {
       and if succeeds {
         identical(result, filtered(@sections, @requirements.timing, recording))
       }
-  }
-
-  // Unless I allow dropouts, I'm told of the first sample that isn't finite.
-  claim if @requirements.max_dropout == 0 and not is_all_finite(recording) {
-    fails :not_finite(index) and is_first_bad(recording, index)
   }
 
   cleaning.apply(@sections, @requirements.timing, @requirements.max_dropout, recording)

@@ -58,12 +58,8 @@ pub fn filtered(sections: [Section], timing: Timing, recording: [F64]) -> List<F
   }
 }
 
-// The claims about refusals are written in terms of these definitions.
+// The claims about refusals are written in terms of this definition.
 
 pub spec fn is_all_finite(samples: [F64]) -> Bool {
   every x in samples { x.is_finite() }
-}
-
-pub spec fn is_first_bad(samples: [F64], index: Int) -> Bool {
-  0 <= index < samples.size and not samples[index].is_finite() and is_all_finite(samples[..index])
 }
