@@ -6,6 +6,10 @@ const sample_rate = 500.0
 
 type TooShort {}
 
+TooShort is Shown {
+  fn text(self) -> LogLine { "the recording is too short for any of it to settle" }
+}
+
 fn wave(hz: F64, index: Int) -> F64 { (tau * hz * F64(index) / sample_rate).sin() }
 
 fn main() {
