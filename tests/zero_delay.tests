@@ -217,7 +217,7 @@ test "a slow resonance is at its full loudness in a recording of a few samples" 
   expect final_loudness(filter, 2).is_near(1.0, 1e-5)
 }
 
-test "a resonance that outlasts a long recording is at its full loudness there, and in a short one" {
+test "a resonance that outlasts even a long recording is at its full loudness at either length" {
   set_time_limit(120s)
   filter = resonator(1_000_000.0)
   expect filter.sections.size == 1
